@@ -1,0 +1,74 @@
+import ./helpers { Sprout, grid_of, sketch_of, trunk_from }
+import ./sketch
+
+fn counts(rows: [Str]) -> List<Size> {
+  trunk = sketch.read(rows)
+  trunk.shelves.map(shelf => trunk.sheltered_count(shelf))
+}
+
+test "a sheltered shelf counts once, however much of it is covered" {
+  expect counts(["=o==..", "......", "==o=.."]) == [1, 0]
+}
+
+test "a shelf that's covered on both sides of the seam counts once" {
+  expect counts(["==..o=", "o...=="]) == [1, 0]
+}
+
+test "a shelf that's covered at both of its ends counts once" {
+  expect counts(["=o=.==", "..=o=."]) == [1, 0]
+}
+
+test "a shelf shelters another across the seam" {
+  expect counts(["=....o", "o=...."]) == [1, 0]
+  expect counts([".....o", "o=...."]) == [0, 0]
+}
+
+test "a shelf in between hides what it covers, and no more" {
+  expect counts(["o==...", ".o=...", "..o..."]) == [1, 1, 0]
+  expect counts(["o==...", ".o....", ".=o..."]) == [2, 1, 0]
+}
+
+test "the top and the bottom don't join" { expect counts(["o...", "o..."]) == [1, 0] }
+
+test "the counts match drips that fall down a grid" (sprouts: List<Sprout>) {
+  trunk = trunk_from(sprouts)
+  grid = grid_of(trunk)
+  for index, shelf in trunk.shelves {
+    var wetted = Set<Int>()
+    for column in 0..trunk.girth {
+      if grid[shelf.root.row][column] != index { continue }
+      below = grid[shelf.root.row + 1..].filter_map(row => row[column])
+      if below.first() is some(first) { wetted.add(first) }
+    }
+
+    expect trunk.sheltered_count(shelf) == wetted.size
+  }
+
+  for column in 0..trunk.girth {
+    expect trunk.total(column) == grid.count(row => row[column] is not none)
+  }
+}
+
+test "a shelf stops one cell short of its neighbor, across the seam too" {
+  var trunk = sketch.read([".o...=o.."])
+  trunk.stretch(End { shelf: 0, side: :right }, 9)
+  trunk.stretch(End { shelf: 0, side: :left }, 9)
+  expect sketch_of(trunk) == ["=o==.=o.="]
+}
+
+test "a shelf can't ring the trunk, or shrink past its root" {
+  var trunk = sketch.read([".=o..."])
+  trunk.stretch(End { shelf: 0, side: :right }, 9)
+  expect sketch_of(trunk) == [".=o==="]
+  trunk.stretch(End { shelf: 0, side: :left }, -2)
+  expect sketch_of(trunk) == ["..o==="]
+}
+
+test "a shelf can't be added where it would touch" {
+  var trunk = sketch.read(["o=...", "....."])
+  expect not trunk.add(Shelf { root: Cell { row: 0, column: 4 } })
+  expect not trunk.add(Shelf { root: Cell { row: 0, column: 2 } })
+  expect not trunk.add(Shelf { root: Cell { row: 0, column: 0 } })
+  expect trunk.add(Shelf { root: Cell { row: 0, column: 3 } })
+  expect trunk.add(Shelf { root: Cell { row: 1, column: 2 } })
+}

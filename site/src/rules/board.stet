@@ -1,0 +1,54 @@
+// A puzzle in progress: the shelves as they're stretched so far, and the cells that are marked as
+// bare bark. The player and the solver both work on one of these.
+import ./shelf { Cell, Reach, column_at }
+import ./trunk { End, Trunk }
+
+pub type Board { pub readonly trunk: Trunk, pub readonly marks: List<Cell> }
+  claim every cell in @marks { not @trunk.is_covered(cell) }
+
+pub fn Board.new(take trunk: Trunk) -> Board { Board { trunk, marks: [] } }
+
+// A shelf wipes out any marks that it grows over.
+pub fn Board.stretch(edit self, end: End, reach: Int) {
+  claim @trunk.has_roots_of(old @trunk)
+
+  @trunk.stretch(end, reach)
+  @marks.retain(cell => not @trunk.is_covered(cell))
+}
+
+// This does nothing to a cell that has a shelf in it.
+pub fn Board.set_mark(edit self, cell: Cell, is_marked: Bool) {
+  claim identical(@trunk, old @trunk)
+
+  if not is_marked {
+    @marks.retain(other => other != cell)
+  } else if not @trunk.is_covered(cell) {
+    @marks.push_unique(cell)
+  }
+}
+
+// Whether this board could become `grown` without taking anything back.
+pub fn Board.leads_to(self, grown: Trunk) -> Bool {
+  @trunk.is_within(grown) and @marks.all(cell => not grown.is_covered(cell))
+}
+
+// The cell that an end would be in if it had this reach.
+pub fn Board.cell_at(self, end: End, reach: Reach) -> Cell {
+  root = @trunk.shelves[end.shelf].root
+  Cell { ..root, column: column_at(root.column, end.side, reach, @trunk.girth) }
+}
+
+// How far an end could grow before it came to a mark or a neighbor.
+pub fn Board.furthest(self, end: End) -> Reach {
+  claim @trunk.reach(end) <= result < @trunk.girth
+  claim every grown: Trunk {
+    if @leads_to(grown) { grown.reach(end) <= result }
+  }
+
+  room = @trunk.room(end)
+  for reach in @trunk.reach(end)..room {
+    if @marks.has(@cell_at(end, reach + 1)) { return reach }
+  }
+
+  room
+}

@@ -1,6 +1,6 @@
 // A puzzle in progress: the shelves as they're stretched so far, and the cells that are marked as
 // bare bark. The player and the solver both work on one of these.
-import ./shelf { Cell, Reach, column_at }
+import ./shelf { Cell, Reach, Shelf, column_at }
 import ./trunk { End, Trunk }
 
 pub type Board { pub readonly trunk: Trunk, pub readonly marks: List<Cell> }
@@ -11,6 +11,9 @@ pub fn Board.new(take trunk: Trunk) -> Board { Board { trunk, marks: [] } }
 // A shelf wipes out any marks that it grows over.
 pub fn Board.stretch(edit self, end: End, reach: Int) {
   claim @trunk.has_roots_of(old @trunk)
+  claim every grown: Trunk {
+    if (old self).leads_to(grown) and max(reach, 0) <= grown.reach(end) { @leads_to(grown) }
+  }
 
   @trunk.stretch(end, reach)
   @marks.retain(cell => not @trunk.is_covered(cell))
@@ -19,6 +22,7 @@ pub fn Board.stretch(edit self, end: End, reach: Int) {
 // This does nothing to a cell that has a shelf in it.
 pub fn Board.set_mark(edit self, cell: Cell, is_marked: Bool) {
   claim identical(@trunk, old @trunk)
+  claim every other in @marks { other == cell or (old @marks).has(other) }
 
   if not is_marked {
     @marks.retain(other => other != cell)
@@ -51,4 +55,26 @@ pub fn Board.furthest(self, end: End) -> Reach {
   }
 
   room
+}
+
+// A shelf with each end as far out as it could grow.
+pub fn Board.widest(self, shelf: Size) -> Shelf {
+  claim every grown: Trunk {
+    if @leads_to(grown) { grown.shelves[shelf].is_within(result) }
+  }
+
+  Shelf {
+    root: @trunk.shelves[shelf].root,
+    left: @furthest(End { shelf, side: :left }),
+    right: @furthest(End { shelf, side: :right }),
+  }
+}
+
+// Whether no shelf has anywhere left to grow.
+pub fn Board.is_settled(self) -> Bool {
+  claim every grown: Trunk {
+    if result and @leads_to(grown) { grown == @trunk }
+  }
+
+  @trunk.shelves.size.all_below(i => @widest(i) == @trunk.shelves[i])
 }

@@ -1,0 +1,48 @@
+import ../rules/helpers { Sprout, trunk_from }
+import ../rules/sketch
+import ../rules/trunk { End }
+
+// Every way of stretching the shelves from `index` on that meets the clues, by trying them all.
+fn solutions(clues: Clues, trunk: Trunk, index: Size = 0) -> List<Trunk> {
+  if index == trunk.shelves.size {
+    return if clues.is_solved_by(trunk) { [trunk] } else { [] }
+  }
+
+  var found = List<Trunk>()
+  (left, right) = (End { shelf: index, side: :left }, End { shelf: index, side: :right })
+  for left_reach in 0..=trunk.room(left) {
+    var grown = copy trunk
+    grown.stretch(left, left_reach)
+    for right_reach in 0..=grown.room(right) {
+      grown.stretch(right, right_reach)
+      found.append(solutions(clues, grown, index + 1))
+    }
+  }
+
+  found
+}
+
+test "clues that settle every end make a puzzle" {
+  answer = [".o.o==", "..o===", "o.o.==", "...==o"]
+  puzzle = Puzzle.of(Clues.of(sketch.read(answer), [0, 1, 2, 3, 4, 5])) else panic("unsolved")
+  expect puzzle.answer == sketch.read(answer)
+}
+
+test "clues that leave an end free to slide don't" {
+  expect Puzzle.of(Clues.of(sketch.read(["o=...", ".o..."]), [0, 1])) is none
+}
+
+test "nor do clues that have no solution" {
+  clues = Clues.of(sketch.read(["o.o."]), [])
+  expect Puzzle.of(clues) is not none
+  expect Puzzle.of(Clues { ..clues, numbers: [1, 0] }) is none
+}
+
+test "a puzzle's answer is the only one that a full search finds" (sprouts: List<Sprout>) {
+  trunk = trunk_from(sprouts.first_items(6), height: 3, girth: 5)
+  clues = Clues.of(trunk, [0, 1, 2, 4])
+  if Puzzle.of(clues) is some(puzzle) {
+    expect puzzle.answer == trunk
+    expect solutions(clues, clues.buds) == [trunk]
+  }
+}

@@ -1,0 +1,177 @@
+// The steps that follow from a board, each of which a person can check by looking at one clue.
+import ../rules/board { Board }
+import ../rules/clues { Clues }
+import ../rules/shelf { Cell, Reach, Shelf, distance }
+import ../rules/trunk { End, Trunk }
+import ./bounds { Clash, Span, all_allow, find_clash }
+import ./columns { either, without }
+
+// What would go wrong if this end reached a cell.
+pub data Objection { end: End, clash: Clash }
+
+pub type Step =
+  // This end has to reach at least this far, since any shorter would lead to the clash.
+  | grow(end: End, reach: Reach, clash: Clash)
+
+  // This cell is bare, since there's an objection to each end that could reach it.
+  | clear(cell: Cell, objections: List<Objection>)
+
+pub spec fn Step.is_true_of(self, trunk: Trunk) -> Bool {
+  match self {
+    :grow(end, reach, _) => end.shelf < trunk.shelves.size and reach <= trunk.reach(end)
+    :clear(cell, _) => not trunk.is_covered(cell)
+  }
+}
+
+// Whether this trunk is a solution that the board could still become.
+pub spec fn is_ahead(trunk: Trunk, board: Board, clues: Clues) -> Bool {
+  clues.is_solved_by(trunk) and board.leads_to(trunk)
+}
+
+// A board, with the widest that each of its shelves could become.
+type Outlook { board: Board, widest: List<Shelf>, spans: List<Span> }
+  claim @widest.size == @spans.size == @board.trunk.shelves.size
+  claim every trunk: Trunk {
+    if @board.leads_to(trunk) {
+      all_allow(@spans, trunk)
+        and every i in 0..@widest.size { trunk.shelves[i].is_within(@widest[i]) }
+    }
+  }
+
+fn Outlook.of(board: Board) -> Outlook {
+  claim result.board == board
+
+  shelves = board.trunk.shelves
+  widest = List.filled_by(shelves.size, index => board.widest(index))
+  spans = List.filled_by(shelves.size, i => Span.of(shelves[i], widest[i], board.trunk.girth))
+  Outlook { board, widest, spans }
+}
+
+fn Outlook.reach(self, end: End) -> Reach { @board.trunk.reach(end) }
+
+fn Outlook.furthest(self, end: End) -> Reach { @widest[end.shelf].reach(end.side) }
+
+// The clash that follows from supposing that a shelf lies between `least` and `most`.
+fn Outlook.suppose(self, clues: Clues, index: Size, least: Shelf, most: Shelf) -> Clash? {
+  claim every trunk: Trunk {
+    if is_ahead(trunk, @board, clues)
+        and least.is_within(trunk.shelves[index])
+        and trunk.shelves[index].is_within(most) {
+      result is none
+    }
+  }
+
+  (before, after) = (@spans[index], Span.of(least, most, @board.trunk.girth))
+  changed = either(without(after.sure, before.sure), without(before.possible, after.possible))
+  var spans = copy @spans
+  spans[index] = after
+  find_clash(spans, clues, index, changed)
+}
+
+fn Outlook.if_reaching(self, clues: Clues, end: End, reach: Reach) -> Clash? {
+  claim every trunk: Trunk {
+    if is_ahead(trunk, @board, clues) and result is not none { trunk.reach(end) < reach }
+  }
+
+  least = @board.trunk.shelves[end.shelf].with_reach(end.side, reach)
+  @suppose(clues, end.shelf, least, @widest[end.shelf])
+}
+
+fn Outlook.if_stopping(self, clues: Clues, end: End, reach: Reach) -> Clash? {
+  claim every trunk: Trunk {
+    if is_ahead(trunk, @board, clues) and result is not none { trunk.reach(end) > reach }
+  }
+
+  most = @widest[end.shelf].with_reach(end.side, reach)
+  @suppose(clues, end.shelf, @board.trunk.shelves[end.shelf], most)
+}
+
+spec fn is_sound(step: Step, board: Board, clues: Clues) -> Bool {
+  every trunk: Trunk {
+    if is_ahead(trunk, board, clues) { step.is_true_of(trunk) }
+  }
+}
+
+fn Outlook.growth(self, clues: Clues, end: End) -> Step? {
+  claim if result is some(step) { is_sound(step, @board, clues) }
+
+  var found: Step? = none
+  for reach in @reach(end)..@furthest(end) {
+    invariant if found is some(step) { is_sound(step, @board, clues) }
+
+    clash = @if_stopping(clues, end, reach) else break
+    found = :grow(end, reach + 1, clash)
+  }
+
+  found
+}
+
+// The nearest cell that this end has room to reach, but mustn't.
+fn Outlook.first_forbidden(self, clues: Clues, end: End) -> Cell? {
+  for reach in @reach(end) + 1..=@furthest(end) {
+    if @if_reaching(clues, end, reach) is not none { return @board.cell_at(end, reach) }
+  }
+
+  none
+}
+
+// Why an end can't reach a cell in its row. The list is empty if it simply hasn't the room, and
+// it's none if the end might reach the cell.
+fn Outlook.objections(self, clues: Clues, end: End, cell: Cell) -> List<Objection>? {
+  spec steps =
+    distance(@board.trunk.shelves[end.shelf].root.column, cell.column, end.side, @board.trunk.girth)
+  claim every trunk: Trunk {
+    if is_ahead(trunk, @board, clues) and result is not none { trunk.reach(end) < steps }
+  }
+
+  root = @board.trunk.shelves[end.shelf].root
+  reach = distance(root.column, cell.column, end.side, @board.trunk.girth)
+  if reach > @furthest(end) { return [] }
+  [Objection { end, clash: try @if_reaching(clues, end, reach) }]
+}
+
+fn Outlook.clearing(self, clues: Clues, cell: Cell) -> Step? {
+  claim if result is some(step) { is_sound(step, @board, clues) }
+
+  var objections = List<Objection>()
+  for index, shelf in @board.trunk.shelves {
+    invariant every trunk: Trunk {
+      if is_ahead(trunk, @board, clues) {
+        every i in 0..index { not trunk.shelves[i].is_at(cell, trunk.girth) }
+      }
+    }
+
+    if shelf.root.row != cell.row { continue }
+    objections.append(try @objections(clues, End { shelf: index, side: :left }, cell))
+    objections.append(try @objections(clues, End { shelf: index, side: :right }, cell))
+  }
+
+  :clear(cell, objections)
+}
+
+pub fn next_steps(board: Board, clues: Clues) -> List<Step> {
+  claim every step in result { is_sound(step, board, clues) }
+
+  outlook = Outlook.of(board)
+  var steps = List<Step>()
+  for end in board.trunk.ends() {
+    invariant every step in steps { is_sound(step, board, clues) }
+
+    if outlook.growth(clues, end) is some(step) { steps.push(step) }
+    cell = outlook.first_forbidden(clues, end) else continue
+    if outlook.clearing(clues, cell) is some(step) { steps.push_unique(step) }
+  }
+
+  steps
+}
+
+pub fn take_step(edit board: Board, step: Step) {
+  claim every trunk: Trunk {
+    if (old board).leads_to(trunk) and step.is_true_of(trunk) { board.leads_to(trunk) }
+  }
+
+  match step {
+    :grow(end, reach, _) => board.stretch(end, max(reach, board.trunk.reach(end)))
+    :clear(cell, _) => board.set_mark(cell, true)
+  }
+}

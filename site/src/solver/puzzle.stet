@@ -1,7 +1,7 @@
 // Clues that have exactly one solution.
 import ../rules/board { Board }
 import ../rules/clues { Clues }
-import ../rules/trunk { Trunk }
+import ../rules/trunk { End, Trunk }
 import ./steps { next_steps, take_step }
 
 pub type Puzzle {
@@ -41,4 +41,11 @@ pub fn Puzzle.of(clues: Clues) -> Puzzle? {
 
   if not clues.is_solved_by(board.trunk) { return none }
   Puzzle { clues, answer: board.trunk, depth }
+}
+
+// The setter's promise: moving an end of the answer, by any distance, always changes some clue.
+pub proof fn no_end_can_slide(puzzle: Puzzle, slid: Trunk, end: End) {
+  require puzzle.answer.has_roots_of(slid) and end.shelf < slid.shelves.size
+  require slid.reach(end) != puzzle.answer.reach(end)
+  claim not puzzle.clues.is_solved_by(slid)
 }

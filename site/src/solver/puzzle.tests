@@ -1,6 +1,5 @@
 import ../rules/helpers { Sprout, trunk_from }
 import ../rules/sketch
-import ../rules/trunk { End }
 
 // Every way of stretching the shelves from `index` on that meets the clues, by trying them all.
 fn solutions(clues: Clues, trunk: Trunk, index: Size = 0) -> List<Trunk> {

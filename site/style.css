@@ -19,4 +19,5 @@ main { display: flex; flex-direction: column; height: 100dvh; padding: 1.5rem 2r
   --cell: min(100cqw / var(--across), 100cqh / var(--down), 6.5rem);
   width: calc(var(--cell) * var(--across));
   height: calc(var(--cell) * var(--down));
+  touch-action: none;
 }

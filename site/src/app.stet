@@ -13,6 +13,9 @@ view Page() {
           <p class="growing" role="status">"Growing the fungi…"</p>
         }
       </div>
+      <p role="status">
+        if game.current?.is_solved() == true { "Every shelf has found its width." }
+      </p>
     </main>
   </div>
 }

@@ -2,15 +2,12 @@
 import router
 import worker
 import ./forest { Tree }
-import ./rules/board { Board }
-import ./solver/puzzle { Puzzle }
-
-pub data Game { tree: Tree, puzzle: Puzzle, board: Board }
+import ./play/play { Play }
 
 pub live tree = Tree.parse(router.query("tree") else "") else forest.first_tree
 
 // This is none while the setter is at work.
-pub var current: Game? = none
+pub var current: Play? = none
 
 task set_puzzle {
   restart on @tree
@@ -20,5 +17,10 @@ task set_puzzle {
 
   // If the worker can't be loaded, it's better to hold up the page than to have no puzzle.
   puzzle = await worker.run(() => forest.puzzle_on(chosen)) else forest.puzzle_on(chosen)
-  @current = Game { tree: chosen, board: Board(puzzle.clues.buds), puzzle }
+  @current = Play(chosen, puzzle)
+}
+
+// Every move goes through here.
+pub fn make(move: fn(edit Play)) {
+  if edit @current is some(play) { move(edit play) }
 }

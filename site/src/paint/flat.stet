@@ -9,7 +9,7 @@ import ./frame { Frame }
 import ./pen { Pen, disc, line, write }
 import ./shape { Shape }
 
-pub data Picture { look: Look, clues: Clues, shapes: List<Shape> }
+pub data Picture { look: Look, clues: Clues, shapes: List<Shape>, marks: List<Cell> }
 
 pub fn draw(pen: Pen, frame: Frame, picture: Picture, texture: OffscreenCanvas) {
   pen.save()
@@ -66,9 +66,21 @@ fn draw_bark(pen: Pen, frame: Frame, texture: OffscreenCanvas) {
 }
 
 fn draw_fungi(pen: Pen, frame: Frame, picture: Picture) {
+  for cell in picture.marks { draw_mark(pen, frame, cell, colors.moss) }
   for index, shape in picture.shapes {
     draw_shelf(pen, frame, shape, picture.look)
     draw_number(pen, frame, shape.root, picture.clues.numbers[index])
+  }
+}
+
+fn draw_mark(pen: Pen, frame: Frame, cell: Cell, color: Str) {
+  (x, y) = (frame.x(F64(cell.column) + 0.5), frame.y(F64(cell.row) + 0.5))
+  arm = frame.unit() * 0.11
+  for (style, width) in [("rgb(6 3 0 / 0.5)", 0.11), (color, 0.055)] {
+    pen.stroke_style = style
+    pen.line_width = frame.unit() * width
+    line(pen, (x - arm, y - arm), (x + arm, y + arm))
+    line(pen, (x - arm, y + arm), (x + arm, y - arm))
   }
 }
 

@@ -1,4 +1,5 @@
 // Where the grid lies on the flat canvas. Lengths are in CSS pixels unless they say otherwise.
+import ../play/gesture { Spot }
 import ../rules/trunk { Trunk }
 
 // These are in cells. Each side shows a strip of the opposite edge, so that the seam can be seen
@@ -34,3 +35,10 @@ pub fn Frame.bark_left(self) -> F64 { @x(-overlap) }
 pub fn Frame.bark_width(self) -> F64 { @width - @bark_left() }
 
 pub fn Frame.bark_height(self) -> F64 { F64(@rows) * @cell_height() }
+
+pub fn Frame.spot_at(self, x: F64, y: F64) -> Spot {
+  Spot {
+    row: ((y - @y(0.0)) / @cell_height()).floor().to_int_clamped(-99, 99),
+    column: ((x - @x(0.0)) / @cell_width()).floor().to_int_clamped(-99, 99),
+  }
+}

@@ -1,0 +1,73 @@
+// What the page tests share. They work out where things are on the canvas for themselves.
+import test_tabs { BrowserTab, TestColor, css, open_tab, wait }
+
+pub const bark = css(".bark")
+
+// A tab that's showing a tree, with the number of its columns and rows.
+pub data Sitting { tab: BrowserTab, girth: Int, height: Int }
+
+pub fn sit_at(tree: Str, girth: Int, height: Int) -> Sitting {
+  tab = open_tab("/?tree={tree}")
+  tab.set_frame_rate(10)
+  wait(200ms)
+  Sitting { tab, girth, height }
+}
+
+// The answer is `.o==.o` over `.o.o.o`.
+pub fn first_lesson() -> Sitting { sit_at("hazel-1", 6, 2) }
+
+// The answer is `...o==`, `.=o=.o` and `.o.=o.`, and columns A and C have totals of 0 and 1.
+pub fn totals_lesson() -> Sitting { sit_at("hazel-3", 6, 3) }
+
+// The answer is `.o.o==`, `=o...=` and `..o.o.`.
+pub fn seam_lesson() -> Sitting { sit_at("hazel-4", 6, 3) }
+
+// A point of a cell such as "B1", given in cells from its top left corner.
+pub fn Sitting.point(self, cell: Str, across: F64 = 0.5, down: F64 = 0.5) -> (F64, F64) {
+  box = @tab.bounding_box(bark)
+  (column, row) = (F64(cell[0] - 'A'), F64(cell[1] - '1'))
+  (
+    (0.95 + column + across) * box.width / (F64(@girth) + 1.5),
+    (0.45 + row + down) * box.height / (F64(@height) + 1.3),
+  )
+}
+
+pub fn Sitting.point_at(self, cell: Str, across: F64 = 0.5) {
+  (x, y) = @point(cell, across: across)
+  @tab.point_at(bark, x, y)
+}
+
+// Drags from a cell by some number of columns, and lets go.
+pub fn Sitting.drag(self, cell: Str, columns: Int) {
+  @point_at(cell)
+  @tab.pointer_down()
+  @point_at(cell, across: 0.5 + F64(columns))
+  @tab.pointer_up()
+}
+
+pub fn Sitting.tap(self, cell: Str) { @drag(cell, 0) }
+
+pub fn Sitting.color(self, cell: Str, across: F64 = 0.5, down: F64 = 0.5) -> TestColor {
+  (x, y) = @point(cell, across: across, down: down)
+  @tab.color_at(bark, x, y)
+}
+
+// Reads a lesson's canvas back, with `#` for a shelf, `x` for a mark and `.` for bare bark.
+pub fn Sitting.drawn(self) -> List<Text> {
+  wait(1s)
+  List.filled_by(
+    @height,
+    row => List
+      .filled_by(@girth, column => {
+        cell = "{Char(u8('A' + column))}{row + 1}"
+        middle = @color(cell)
+        is_moss = middle.g > 190 and middle.g > middle.r + 25
+        if @color(cell, down: 0.76).r > 190 { "#" } else if is_moss { "x" } else { "." }
+      })
+      .join(""),
+  )
+}
+
+pub fn Sitting.is_solved(self) -> Bool {
+  @tab.has_text(css("main"), "Every shelf has found its width.")
+}

@@ -1,0 +1,43 @@
+// A puzzle that someone is playing, and the moves that they can make.
+import ../forest { Tree }
+import ../rules/board { Board }
+import ../solver/puzzle { Puzzle }
+import ./gesture { Gesture, Spot }
+
+pub type Play {
+  pub readonly tree: Tree,
+  pub readonly puzzle: Puzzle,
+
+  // A gesture doesn't change this until it ends, so one that's interrupted leaves no trace.
+  pub readonly board: Board,
+  pub readonly gesture: Gesture? = none,
+}
+
+pub fn Play.new(tree: Tree, take puzzle: Puzzle) -> Play {
+  Play { tree, board: Board(puzzle.clues.buds), puzzle }
+}
+
+// The board that's on the screen.
+pub fn Play.shown(self) -> read Board {
+  if @gesture is some(gesture) { gesture.board } else { @board }
+}
+
+pub fn Play.is_solved(self) -> Bool {
+  claim result == @puzzle.clues.is_solved_by(@board.trunk)
+
+  @board.trunk == @puzzle.answer
+}
+
+pub fn Play.press(edit self, spot: Spot) {
+  if not @is_solved() { @gesture = Gesture.begin(@board, spot) }
+}
+
+pub fn Play.point_at(edit self, spot: Spot) {
+  if edit @gesture is some(gesture) { gesture.move_to(spot) }
+}
+
+pub fn Play.lift(edit self) {
+  if @gesture.take() is some(gesture) { @board = gesture.board }
+}
+
+pub fn Play.cancel(edit self) { @gesture = none }

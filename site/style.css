@@ -21,3 +21,7 @@ main { display: flex; flex-direction: column; height: 100dvh; padding: 1.5rem 2r
   height: calc(var(--cell) * var(--down));
   touch-action: none;
 }
+
+.bark.over-shelf { cursor: ew-resize }
+
+.message { min-height: 3em; text-align: center }

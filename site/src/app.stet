@@ -1,5 +1,6 @@
 import ./bark_view { Bark }
 import ./game
+import ./words
 
 view Page() {
   <div class="page dark">
@@ -13,8 +14,14 @@ view Page() {
           <p class="growing" role="status">"Growing the fungi…"</p>
         }
       </div>
-      <p role="status">
-        if game.current?.is_solved() == true { "Every shelf has found its width." }
+      <p class="message" role="status">
+        if game.current is some(play) {
+          if play.is_solved() {
+            "Every shelf has found its width."
+          } else {
+            {words.commentary(play) else ""}
+          }
+        }
       </p>
     </main>
   </div>

@@ -2,16 +2,17 @@
 import browser
 import ./game
 import ./paint/bark
-import ./paint/colors { look_of }
-import ./paint/flat { Picture }
+import ./paint/flat
 import ./paint/frame { Frame, cells_across, cells_down }
-import ./paint/pen { Extent, extent_of, fresh_pen }
-import ./paint/shape { shapes_of }
+import ./paint/pen { Extent, each_frame, extent_of, fresh_pen }
+import ./paint/picture { Picture }
 import ./play/gesture { Spot }
 import ./play/play { Play }
+import ./words
 
 pub view Bark(play: Play) {
   live trunk = play.board.trunk
+  live goal = Picture.of(play)
 
   // Only the pointer that went down first is followed, so a stray finger does no harm.
   var pointer: Int? = none
@@ -39,8 +40,23 @@ pub view Bark(play: Play) {
     game.make((edit it) => if is_canceled { it.cancel() } else { it.lift() })
   }
 
+  // Paints the canvas again whenever its picture or its size has changed.
+  fn keep_painted(canvas: HTMLCanvasElement) {
+    texture = bark.texture(@goal.look, play.tree.number)
+    var painted = @goal, size: Extent? = none
+    await each_frame(seconds => {
+      (picture, extent) = (painted.toward(@goal, seconds), extent_of(canvas))
+      if picture == painted and size == extent { return }
+      pen = fresh_pen(canvas, extent) else return
+      flat.draw(pen, Frame.of(@trunk, extent.width, extent.height), picture, texture)
+      painted = picture
+      size = extent
+    })
+  }
+
   <canvas
     class="bark"
+    class.over-shelf={@goal.chosen is not none and not play.is_solved()}
     role="img"
     aria-label="The unrolled bark"
     style.--across="{cells_across(@trunk.girth)}"
@@ -49,30 +65,20 @@ pub view Bark(play: Play) {
     on.pointermove={follow(event)}
     on.pointerup={release(event)}
     on.pointercancel={release(event, is_canceled: true)}
-    on.mount={await keep_painted(element, play)}
+    on.pointerleave={if not event.touch { game.make((edit it) => it.look_away()) }}
+    on.mount={await keep_painted(element)}
   ></canvas>
+  <ClueList play={play}/>
 }
 
-// Paints the canvas again whenever its picture or its size has changed.
-fn keep_painted(canvas: HTMLCanvasElement, first: Play) {
-  look = look_of(first.tree.wood)
-  texture = bark.texture(look, first.tree.number)
-  var painted: (Picture, Extent)? = none
-  loop {
-    play = game.current else return
-    picture = Picture {
-      look,
-      clues: play.puzzle.clues,
-      shapes: shapes_of(play.shown().trunk),
-      marks: play.shown().marks,
-    }
+// The clues in words, for a screen reader.
+view ClueList(play: Play) {
+  live tally = play.tally()
 
-    extent = extent_of(canvas)
-    if painted != (picture, extent) and fresh_pen(canvas, extent) is some(pen) {
-      flat.draw(pen, Frame.of(play.board.trunk, extent.width, extent.height), picture, texture)
-      painted = (picture, extent)
+  <ul class="sr-only" aria-label="Clues">
+    for shelf in 0..@tally.numbers.size { <li>{words.about_shelf(play, @tally, shelf)}</li> }
+    for column, total in @tally.totals key column {
+      if total is some(count) { <li>{words.about_column(column, count)}</li> }
     }
-
-    _ = await Window.next_frame()
-  }
+  </ul>
 }

@@ -1,5 +1,5 @@
-import test_tabs
-import ./helpers { bark, first_lesson, seam_lesson }
+import test_tabs { TestColor, css, wait }
+import ./helpers { bark, first_lesson, seam_lesson, totals_lesson }
 
 with test_tabs
 
@@ -62,4 +62,60 @@ test "a second finger doesn't disturb the first" {
   expect not lesson.is_solved()
   lesson.tab.finger_up()
   expect lesson.drawn() == [".###.#", ".#.#.#"] and lesson.is_solved()
+}
+
+const cream = TestColor { r: 0xf8, g: 0xef, b: 0xdc, a: 255 }
+const green = TestColor { r: 0x2c, g: 0x6e, b: 0x3f, a: 255 }
+const red = TestColor { r: 0xc4, g: 0x30, b: 0x2b, a: 255 }
+
+test "each clue is cream while it's short, green when it's met, and red when it's over" {
+  lesson = totals_lesson()
+  wait(1s)
+  expect ["D1", "C2", "F2"].map(cell => lesson.color(cell, across: 0.32)) == [cream, cream, green]
+  expect ["A4", "C4"].map(cell => lesson.color(cell, across: 0.32)) == [green, green]
+  expect lesson.color("B4").a == 0
+
+  lesson.drag("B3", 1)
+  lesson.drag("E3", 1)
+  wait(1s)
+  expect ["D1", "C2", "F2"].map(cell => lesson.color(cell, across: 0.32)) == [cream, cream, red]
+  expect ["A4", "C4"].map(cell => lesson.color(cell, across: 0.32)) == [green, red]
+}
+
+test "the list of clues says what each shelf shelters, and what each column has" {
+  lesson = totals_lesson()
+  lesson.drag("D1", 3)
+  lesson.drag("C2", -1)
+  expect lesson.tab.texts(css("li")) == [
+    "The 3 at D1 spans D to A, and shelters 2 shelves.",
+    "The 2 at C2 spans B to C, and shelters 1 shelf.",
+    "The 0 at F2 shelters 0 shelves.",
+    "The 0 at B3 shelters 0 shelves.",
+    "The 0 at E3 shelters 0 shelves.",
+    "Column A needs 0 shelves, and has 1.",
+    "Column C needs 1 shelf, and has 1.",
+  ]
+}
+
+test "pointing at a shelf lights the way down to those that it shelters, and no further" {
+  lesson = seam_lesson()
+  lesson.drag("D1", 1)
+  lesson.drag("B2", 1)
+  lesson.point_at("D1")
+  wait(1s)
+  expect lesson.message() == "The 2 at D1 spans D to E, and shelters 1 shelf."
+  expect lesson.color("E2").b > 110 and lesson.color("D3").b < 80 and lesson.color("F2").b < 80
+
+  lesson.point_at("A1")
+  wait(1s)
+  expect lesson.message() == "A1 is open bark." and lesson.color("E2").b < 80
+}
+
+test "a shelf that's pulled against its neighbor stops, and the page says why" {
+  lesson = first_lesson()
+  lesson.point_at("B1")
+  lesson.tab.pointer_down()
+  lesson.point_at("F1")
+  expect lesson.drawn() == [".###.#", ".#.#.#"]
+  expect lesson.message().starts_with("There's no more room.")
 }

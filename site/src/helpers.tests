@@ -71,3 +71,5 @@ pub fn Sitting.drawn(self) -> List<Text> {
 pub fn Sitting.is_solved(self) -> Bool {
   @tab.has_text(css("main"), "Every shelf has found its width.")
 }
+
+pub fn Sitting.message(self) -> Text { @tab.texts(css(".message")).join("") }

@@ -7,7 +7,7 @@ pub const label = "#b9c4ad"
 pub const met = "#2c6e3f"
 pub const too_many = "#c4302b"
 pub const moss = "#a9d66b"
-pub const rain = "#a8e0ff"
+pub const shelter = "#5cc2ff"
 pub const hint = "#ffd84d"
 
 // Smooth bark has short dashes across it, and rough bark has long furrows down it.

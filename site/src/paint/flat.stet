@@ -1,15 +1,13 @@
 // Draws the unrolled bark, on which the puzzle is played.
 import browser
-import ../rules/clues { Clues }
-import ../rules/shelf { Cell }
 import ../words
+import ./badges
 import ./bark
 import ./colors { Look }
 import ./frame { Frame }
-import ./pen { Pen, disc, line, write }
+import ./pen { Pen, line, write }
+import ./picture { Chosen, Picture }
 import ./shape { Shape }
-
-pub data Picture { look: Look, clues: Clues, shapes: List<Shape>, marks: List<Cell> }
 
 pub fn draw(pen: Pen, frame: Frame, picture: Picture, texture: OffscreenCanvas) {
   pen.save()
@@ -23,6 +21,10 @@ pub fn draw(pen: Pen, frame: Frame, picture: Picture, texture: OffscreenCanvas) 
   )
   pen.clip()
   repeated(pen, frame, () => draw_bark(pen, frame, texture))
+  if picture.chosen is some(chosen) {
+    repeated(pen, frame, () => draw_shafts(pen, frame, picture, chosen))
+  }
+
   repeated(pen, frame, () => draw_fungi(pen, frame, picture))
   draw_seams(pen, frame)
   pen.restore()
@@ -66,21 +68,60 @@ fn draw_bark(pen: Pen, frame: Frame, texture: OffscreenCanvas) {
 }
 
 fn draw_fungi(pen: Pen, frame: Frame, picture: Picture) {
-  for cell in picture.marks { draw_mark(pen, frame, cell, colors.moss) }
+  for cell in picture.marks { badges.draw_mark(pen, frame, cell, colors.moss) }
   for index, shape in picture.shapes {
     draw_shelf(pen, frame, shape, picture.look)
-    draw_number(pen, frame, shape.root, picture.clues.numbers[index])
+    if picture.chosen is some(chosen) {
+      if chosen.shelf == index { draw_handles(pen, frame, shape) }
+      if chosen.shafts.any(shaft => shaft.lands_on == index) {
+        draw_halo(pen, frame, shape, colors.shelter)
+      }
+    }
+
+    badges.draw_number(pen, frame, shape.root, picture.tally.numbers[index])
   }
 }
 
-fn draw_mark(pen: Pen, frame: Frame, cell: Cell, color: Str) {
-  (x, y) = (frame.x(F64(cell.column) + 0.5), frame.y(F64(cell.row) + 0.5))
-  arm = frame.unit() * 0.11
-  for (style, width) in [("rgb(6 3 0 / 0.5)", 0.11), (color, 0.055)] {
-    pen.stroke_style = style
-    pen.line_width = frame.unit() * width
-    line(pen, (x - arm, y - arm), (x + arm, y + arm))
-    line(pen, (x - arm, y + arm), (x + arm, y - arm))
+// A shaft that lands on a shelf is bright all the way down, and one that finds none fades out.
+fn draw_shafts(pen: Pen, frame: Frame, picture: Picture, chosen: Chosen) {
+  top = frame.y(F64(picture.shapes[chosen.shelf].root.row) + 0.5)
+  for shaft in chosen.shafts {
+    row = if shaft.lands_on is some(lower) { picture.shapes[lower].root.row } else { frame.rows }
+    bottom = frame.y(F64(row) + 0.4)
+    strength = if shaft.lands_on is none { (0.16, 0.02) } else { (0.25, 0.5) }
+    light = pen.create_linear_gradient(0, top, 0, bottom)
+    light.add_color_stop(0, "rgb(70 175 255 / {strength.0})")
+    light.add_color_stop(1, "rgb(70 175 255 / {strength.1})")
+    pen.fill_style = light
+    pen.fill_rect(frame.x(F64(shaft.column) + 0.14), top, frame.cell_width() * 0.72, bottom - top)
+  }
+}
+
+fn draw_halo(pen: Pen, frame: Frame, shape: Shape, color: Str) {
+  trace_band(pen, frame, shape, 0, 1)
+  pen.stroke_style = color
+  pen.line_width = max(frame.unit() * 0.05, 2.0)
+  pen.stroke()
+}
+
+// Arrowheads at a shelf's ends show that they can be pulled.
+fn draw_handles(pen: Pen, frame: Frame, shape: Shape) {
+  (middle, y) = (F64(shape.root.column) + 0.5, frame.y(F64(shape.root.row) + 0.42))
+  size = frame.unit() * 0.11
+  for (along, direction) in [
+    (middle - shape.left - 0.53, -1.0),
+    (middle + shape.right + 0.53, 1.0),
+  ] {
+    pen.begin_path()
+    pen.line_to(frame.x(along), y - size)
+    pen.line_to(frame.x(along) + size * direction * 1.2, y)
+    pen.line_to(frame.x(along), y + size)
+    pen.close_path()
+    pen.fill_style = "white"
+    pen.fill()
+    pen.stroke_style = colors.ink
+    pen.line_width = 1
+    pen.stroke()
   }
 }
 
@@ -109,13 +150,6 @@ fn draw_shelf(pen: Pen, frame: Frame, shape: Shape, look: Look) {
   }
 }
 
-fn draw_number(pen: Pen, frame: Frame, root: Cell, number: Size) {
-  (x, y) = (frame.x(F64(root.column) + 0.5), frame.y(F64(root.row) + 0.45))
-  disc(pen, x, y, frame.unit() * 0.25, colors.ink)
-  disc(pen, x, y, frame.unit() * 0.22, colors.cream)
-  write(pen, "{number}", x, y, frame.unit() * 0.33, colors.ink)
-}
-
 // Dims the strips that repeat the opposite edge, and stitches them on.
 fn draw_seams(pen: Pen, frame: Frame) {
   (left, right) = (frame.x(0.0), frame.x(F64(frame.girth)))
@@ -141,23 +175,9 @@ fn draw_labels(pen: Pen, frame: Frame, picture: Picture) {
     )
   }
 
-  for column, total in picture.clues.totals {
+  for column, total in picture.tally.totals {
     x = frame.x(F64(column) + 0.5)
     write(pen, words.letter(column), x, frame.y(-0.23), size, colors.label)
-    if total is some(number) { draw_total(pen, frame, x, number) }
+    if total is some(count) { badges.draw_total(pen, frame, x, count) }
   }
-}
-
-// A total is a tag that hangs from its column.
-fn draw_total(pen: Pen, frame: Frame, x: F64, total: Size) {
-  (top, side) = (frame.y(F64(frame.rows)), frame.unit() * 0.58)
-  y = top + frame.cell_height() * 0.18
-  pen.stroke_style = colors.label
-  pen.line_width = 1.5
-  line(pen, (x, top), (x, y))
-  pen.fill_style = colors.cream
-  pen.begin_path()
-  pen.round_rect(x - side / 2.0, y, side, side, side * 0.2)
-  pen.fill()
-  write(pen, "{total}", x, y + side / 2.0, frame.unit() * 0.38, colors.ink)
 }

@@ -53,3 +53,15 @@ pub fn write(pen: Pen, text: Str, x: F64, y: F64, size: F64, color: Str) {
   pen.fill_style = color
   pen.fill_text(text, x, y + size * 0.36)
 }
+
+// Calls `step` at every frame from now on, with the seconds since the one before.
+pub fn each_frame(step: fn(F64)) {
+  var last = await Window.next_frame()
+  loop {
+    now = await Window.next_frame()
+
+    // A hidden tab gets no frames, so a long gap counts as a short one.
+    step(min(now - last, 100.0) / 1000.0)
+    last = now
+  }
+}

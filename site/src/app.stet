@@ -1,9 +1,11 @@
 import ./bark_view { Bark }
 import ./game
+import ./trunk_view { TurningTrunk }
 import ./words
 
 view Page() {
-  <div class="page dark">
+  <div class="page dark" class.solved={game.current?.is_solved() == true}>
+    <TurningTrunk key={game.tree.id()} tree={game.tree}/>
     <main>
       <h1>"Shelves Around the Trunk"</h1>
       <h2>{game.tree.title()}</h2>

@@ -74,9 +74,12 @@ pub view Bark(play: Play) {
 // The clues in words, for a screen reader.
 view ClueList(play: Play) {
   live tally = play.tally()
+  live reading_order = play.board.trunk.shelves.sorted_indexes(
+    (a, b) => (a.root.row, a.root.column) < (b.root.row, b.root.column)
+  )
 
   <ul class="sr-only" aria-label="Clues">
-    for shelf in 0..@tally.numbers.size { <li>{words.about_shelf(play, @tally, shelf)}</li> }
+    for shelf in @reading_order { <li>{words.about_shelf(play, @tally, shelf)}</li> }
     for column, total in @tally.totals key column {
       if total is some(count) { <li>{words.about_column(column, count)}</li> }
     }

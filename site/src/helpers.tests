@@ -1,5 +1,6 @@
 // What the page tests share. They work out where things are on the canvas for themselves.
 import test_tabs { BrowserTab, TestColor, css, open_tab, wait }
+import ./rules/sketch
 
 pub const bark = css(".bark")
 
@@ -43,6 +44,19 @@ pub fn Sitting.drag(self, cell: Str, columns: Int) {
   @tab.pointer_down()
   @point_at(cell, across: 0.5 + F64(columns))
   @tab.pointer_up()
+}
+
+// Pulls each bud out to its width in a sketch. It goes a cell at a time, so that the pointer stays
+// in the window when a shelf crosses the seam.
+pub fn Sitting.grow(self, rows: [Str]) {
+  for shelf in sketch.read(rows).shelves {
+    for (reach, direction) in [(shelf.left, -1), (shelf.right, 1)] {
+      for step in 0..reach {
+        column = (shelf.root.column + step * direction).floor_mod(@girth)
+        @drag("{Char(u8('A' + column))}{shelf.root.row + 1}", direction)
+      }
+    }
+  }
 }
 
 pub fn Sitting.tap(self, cell: Str) { @drag(cell, 0) }

@@ -1,0 +1,79 @@
+// The canvas that shows the trunk turning.
+import browser
+import math { tau }
+import ./forest { Tree }
+import ./game
+import ./paint/bark
+import ./paint/colors { look_of }
+import ./paint/lens { Lens }
+import ./paint/motion
+import ./paint/pen { each_frame, extent_of, fresh_pen }
+import ./paint/scene { Scene }
+import ./paint/shape { shapes_of }
+import ./paint/spin { Spin }
+import ./play/play { Play }
+
+// While the setter is at work, the trunk is bare.
+live size = game.current.map(play => (play.board.trunk.girth, play.board.trunk.height)) else (8, 6)
+live shapes = game.current.map(play => shapes_of(play.shown().trunk)) else []
+live is_solved = game.current?.is_solved() == true
+live held_place = held_place_in(game.current)
+
+// How far round the trunk the middle of the shelf that's being stretched is, in turns.
+fn held_place_in(current: Play?) -> F64? {
+  play = try current
+  trunk = play.shown().trunk
+  shelf = trunk.shelves[try (try play.gesture).held_shelf()]
+  (F64(shelf.root.column) + 0.5 + F64(shelf.right - shelf.left) / 2.0) / F64(trunk.girth)
+}
+
+pub view TurningTrunk(tree: Tree) {
+  var spin = Spin()
+  var pointer: Int? = none
+
+  task celebrate {
+    run while @is_solved
+
+    @spin.twirl()
+  }
+
+  fn animate(canvas: HTMLCanvasElement) {
+    var shown = Scene { look: look_of(tree.wood) }
+    texture = bark.texture(shown.look, tree.number)
+    await each_frame(seconds => {
+      is_still = Window.matches_media("(prefers-reduced-motion: reduce)")
+      if @held_place is some(place) { @spin.face(place) }
+      @spin.advance(seconds, is_still: is_still)
+      shown.shapes = motion.grown(shown.shapes, @shapes, seconds)
+      shown.glow = motion.eased(shown.glow, if @is_solved { 1.0 } else { 0.0 }, seconds, lag: 0.6)
+      if not is_still { shown.seconds += seconds }
+
+      extent = extent_of(canvas)
+      pen = fresh_pen(canvas, extent) else return
+      lens = Lens {
+        width: extent.width,
+        height: extent.height,
+        girth: @size.0,
+        rows: @size.1,
+        facing: @spin.facing,
+      }
+
+      scene.draw(pen, lens, shown, texture)
+    })
+  }
+
+  <canvas
+    class="trunk"
+    role="img"
+    aria-label="The {tree.wood.name} trunk, turning to show its {tree.wood.fungus}"
+    on.pointerdown={@pointer = event.id}
+    on.pointermove={
+      if @pointer == event.id {
+        @spin.push(-event.dx / (min(event.width, event.height) * 0.25 * tau))
+      }
+    }
+    on.pointerup={@pointer = none}
+    on.pointercancel={@pointer = none}
+    on.mount={await animate(element)}
+  ></canvas>
+}

@@ -1,0 +1,59 @@
+import test_tabs { css, wait }
+import ./helpers { Sitting, first_lesson, sit_at }
+
+with test_tabs
+
+const trunk = css(".trunk")
+
+// Which of the first lesson's two rows have a shelf down the middle of the trunk.
+fn rows_facing_us(lesson: Sitting) -> List<Bool> {
+  box = lesson.tab.bounding_box(trunk)
+  [0.43 - 0.075, 0.43 + 0.075].map(level => {
+    lesson.tab.color_at(trunk, box.width / 2.0, box.height * level + 36.0).r > 150
+  })
+}
+
+test "the trunk turns to the shelf that's being stretched, and shows it grow" {
+  lesson = first_lesson()
+  lesson.point_at("B1")
+  lesson.tab.pointer_down()
+  wait(2s)
+  expect rows_facing_us(lesson) == [true, true]
+
+  // The middle of the shelf is now in column C, which is bare in the second row.
+  lesson.point_at("D1")
+  wait(2s)
+  expect rows_facing_us(lesson) == [true, false]
+}
+
+fn bark_colors(lesson: Sitting) -> List<Int> {
+  List.filled_by(12, i => lesson.tab.color_at(trunk, 130.0 + 14.0 * F64(i), 60.0).r)
+}
+
+test "it turns by itself, but for someone who wants less motion it only turns when it's dragged" {
+  lesson = first_lesson()
+  first = bark_colors(lesson)
+  wait(2s)
+  expect bark_colors(lesson) != first
+
+  lesson.tab.set_reduced_motion(true)
+  wait(200ms)
+  stopped = bark_colors(lesson)
+  wait(2s)
+  expect bark_colors(lesson) == stopped
+
+  lesson.tab.point_at(trunk, 200.0, 300.0)
+  lesson.tab.pointer_down()
+  lesson.tab.point_at(trunk, 260.0, 300.0)
+  lesson.tab.pointer_up()
+  wait(200ms)
+  expect bark_colors(lesson) != stopped
+}
+
+test "a tree that the setter grew can be played to the end" {
+  beech = sit_at("beech-1", 8, 6)
+  beech.grow(["==.=o.o=", "=...o===", "===.=o.o", "=o=.o==.", "=.==o.=o", ".o......"])
+  expect not beech.is_solved()
+  beech.grow(["........", "........", "........", "........", "........", "=o=....."])
+  expect beech.is_solved()
+}

@@ -1,20 +1,28 @@
 @import "stet/look";
 
-@palette { color: #e9a23b; gray: warm }
+@palette { color: #f0a93c; gray: warm }
 
 :root {
   --night: #0e1611;
+  --cream: #f8efdc;
+  --faint: #b9c4ad;
+  --font-size: 15px;
   --font-heading: "Iowan Old Style", "Palatino Linotype", Palatino, Georgia, serif;
+  color-scheme: dark;
   background: var(--night);
 }
 
 body { background: none }
 
 .page {
+  --muted-foreground: var(--faint);
+  --border: #ffffff22;
+  --accent: #ffffff14;
   display: grid;
-  grid-template-columns: minmax(0, 1fr) minmax(0, 2fr);
+  grid-template: "trunk header" auto "trunk main" minmax(0, 1fr) / minmax(0, 1fr) minmax(0, 2fr);
   height: 100dvh;
   min-height: 38rem;
+  color: var(--cream);
   background: var(--night);
   isolation: isolate;
   position: relative;
@@ -27,30 +35,71 @@ body { background: none }
   inset: 0;
   z-index: -1;
   background:
-    linear-gradient(90deg, transparent 22%, var(--night) 52%),
-    linear-gradient(transparent 62%, #0b130d 92%),
+    linear-gradient(90deg, transparent 20%, var(--night) 42%),
+    linear-gradient(transparent 62%, var(--night) 92%),
     linear-gradient(91deg, transparent 2%, #14261b 2.3% 4.4%, transparent 4.8% 28%, #14261b 28.4% 31%, transparent 31.4%),
-    linear-gradient(88.5deg, transparent 6.6%, #1d3826aa 7% 7.8%, transparent 8.2% 24.6%, #1d3826aa 25% 26%, transparent 26.4% 34%, #1d3826aa 34.4% 35.6%, transparent 36%),
+    linear-gradient(88.5deg, transparent 6.6%, #1d3826aa 7% 7.8%, transparent 8.2% 24.6%, #1d3826aa 25% 26%, transparent 26.4%),
     radial-gradient(ellipse 48% 95% at 10% 12%, #9db56e, #41643f 45%, #16291d);
   transition: opacity 2s;
 }
 
-.page.solved::before { opacity: 0.25 }
+.page.solved::before { opacity: 0.3 }
 
-.trunk { width: 100%; height: 100%; min-height: 0; cursor: grab; touch-action: pan-y }
+.trunk { grid-area: trunk; width: 100%; height: 100%; min-height: 0; cursor: grab; touch-action: pan-y }
 
-main { display: flex; flex-direction: column; min-height: 0; padding: 1.5rem 2rem }
+.page > header {
+  grid-area: header;
+  display: flex;
+  align-items: center;
+  justify-content: space-between;
+  padding: 1rem 2rem 0.25rem;
+}
+
+h1 { margin: 0; font-size: 2rem; font-weight: 600; color: #ffd28a }
+h1 small { font-size: 1em; font-style: italic; font-weight: 400; color: var(--cream) }
+
+main, .puzzle { display: flex; flex-direction: column; flex: 1; min-height: 0 }
+main { grid-area: main; padding: 0 2rem 1rem }
+.puzzle { padding: 0 }
+
+[role="tablist"] { flex: none; gap: 0; margin: 0 }
+[role="tab"] { flex: 1; flex-direction: column; gap: 0; height: auto; padding: 0.4rem 0.1rem; line-height: 1.3 }
+[role="tab"] small { font-size: 0.75rem; font-weight: 400 }
+
+.heading { display: flex; align-items: center; justify-content: center; gap: 0.5rem; padding-top: 0.6rem }
+
+.heading h2 {
+  display: flex;
+  align-items: center;
+  justify-content: center;
+  gap: 0.6rem;
+  min-width: 11rem;
+  margin: 0;
+  font: 600 1.25rem var(--font-heading);
+}
+
+.heading .badge { font-family: var(--font-sans) }
+
+.advice { max-width: 36rem; margin: 0.5rem auto 0; font-size: 1.1rem; text-align: center; text-wrap: balance }
 
 /* The bark is as large as this box allows, up to a size at which its cells are still pleasant. */
-.table { container-type: size; flex: 1; display: grid; place-items: center }
+.table { container-type: size; flex: 1; display: grid; place-items: center; position: relative }
 
 .bark {
   --cell: min(100cqw / var(--across), 100cqh / var(--down), 6.5rem);
   width: calc(var(--cell) * var(--across));
   height: calc(var(--cell) * var(--down));
   touch-action: none;
+  user-select: none;
+  -webkit-tap-highlight-color: transparent;
 }
 
 .bark.over-shelf { cursor: ew-resize }
 
-.message { height: 3em; text-align: center }
+.growing { display: flex; align-items: center; gap: 0.6rem; color: var(--faint) }
+
+/* Its height is fixed, so that the bark doesn't move under the pointer when its words change. */
+.message { display: flex; flex: none; align-items: center; justify-content: center; gap: 1rem; height: 3.75rem }
+.message p { margin: 0; color: var(--faint); text-align: center; text-wrap: balance }
+.message .triumph { font: italic 1.35rem var(--font-heading); color: #d7ffaa }
+.message button { flex: none }

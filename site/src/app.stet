@@ -1,30 +1,94 @@
+// The page's layout: the turning trunk on one side, and the puzzle on the other.
+import icons { Icon }
+import site
+import widgets/tabs
 import ./bark_view { Bark }
+import ./forest { Tree, Wood }
 import ./game
 import ./trunk_view { TurningTrunk }
 import ./words
 
+const config = site.Config { base: "./" }
+
 view Page() {
-  <div class="page dark" class.solved={game.current?.is_solved() == true}>
+  <div class="page dark" class.solved={game.is_solved}>
+    <title>"{game.tree.title()} · Shelves Around the Trunk"</title>
+    <header>
+      <h1>"Shelves " <small>"Around the Trunk"</small></h1>
+    </header>
     <TurningTrunk key={game.tree.id()} tree={game.tree}/>
     <main>
-      <h1>"Shelves Around the Trunk"</h1>
-      <h2>{game.tree.title()}</h2>
-      <div class="table">
-        if game.current is some(play) {
-          <Bark key={play.tree.id()} play={play}/>
-        } else {
-          <p class="growing" role="status">"Growing the fungi…"</p>
-        }
-      </div>
-      <p class="message" role="status">
-        if game.current is some(play) {
-          if play.is_solved() {
-            "Every shelf has found its width."
+      <Woods/>
+      <tabs.Panel id="woods" class="puzzle">
+        <Heading tree={game.tree}/>
+        <div class="table">
+          if game.current is some(play) {
+            <Bark key={play.tree.id()} play={play}/>
           } else {
-            {words.commentary(play) else ""}
+            <p class="growing"><span class="spinner"></span>"Growing the fungi…"</p>
           }
-        }
-      </p>
+        </div>
+        <Message/>
+      </tabs.Panel>
     </main>
+  </div>
+}
+
+view Woods() {
+  <tabs.Tabs
+    id="woods"
+    aria-label="Woods"
+    items={Wood.all}
+    selected={game.tree.wood}
+    on.select={if value != game.tree.wood { game.open(game.progress.last_in(value)) }}
+  >
+    view label(wood) {
+      solved = game.progress.solved_in(wood)
+
+      <span>{wood.title}</span>
+      <small>
+        {wood.level} if solved > 0 { <span class="wide-only">" · {solved} solved"</span> }
+      </small>
+    }
+  </tabs.Tabs>
+}
+
+view Heading(tree: Tree) {
+  <div class="heading">
+    <Step to={Tree.find(tree.wood, tree.number - 1)} label="Previous tree">
+      <Icon name={icons.chevron_left}/>
+    </Step>
+    <h2>
+      {tree.title()}
+      if game.progress.solved.has(tree.id()) { <span class="badge success">"Solved"</span> }
+    </h2>
+    <Step to={tree.next()} label="Next tree"><Icon name={icons.chevron_right}/></Step>
+  </div>
+  if tree.lesson() is some(lesson) { <p class="advice">{lesson.advice}</p> }
+}
+
+view Step(to: Tree?, label: Str, children: view()) {
+  <button
+    class="ghost icon"
+    aria-label={label}
+    disabled={to is none}
+    on.click={if to is some(tree) { game.open(tree) }}
+  >
+    children()
+  </button>
+}
+
+view Message() {
+  <div class="message">
+    if game.is_solved {
+      <p role="status" class="triumph">"Every shelf has found its width."</p>
+      if game.tree.next() is some(next) {
+        <button class="primary" on.click={game.open(next)}>
+          "On to the next" <Icon name={icons.arrow_right}/>
+        </button>
+      }
+    } else if game.current is some(play) {
+      <p role="status">{words.commentary(play) else words.reminder}</p>
+    }
   </div>
 }

@@ -1,4 +1,5 @@
 import test_tabs { css, open_tab, role, wait }
+import ./helpers { first_lesson, seam_lesson, sit_at }
 
 with test_tabs
 
@@ -9,7 +10,76 @@ test "the page opens at the first lesson" {
   expect tab.is_visible(role(:img, "The unrolled bark"))
 }
 
-test "an address names a tree, and one that names none gets the first lesson" {
+test "an address names a tree, and a newcomer whose address names none gets the first lesson" {
   expect open_tab("/?tree=birch-7").texts(css("h2")) == ["Birch no. 7"]
-  expect open_tab("/?tree=birch-0").texts(css("h2")) == ["Lesson 1: Stretch a shelf"]
+  expect open_tab("/?tree=birch-0").texts(css("h2")) == ["Birch no. 7"]
+  newcomer = open_tab("/?tree=birch-0", browser: "other")
+  expect newcomer.texts(css("h2")) == ["Lesson 1: Stretch a shelf"]
+}
+
+test "a solved lesson is counted, and leads on to the next" {
+  lesson = first_lesson()
+  expect lesson.tab.is_disabled("Previous tree")
+  lesson.drag("B1", 2)
+  expect lesson.tab.texts(css("h2 .badge")) == ["Solved"]
+  expect lesson.tab.texts(css("[role=tab] small"))[..2] == ["Start here · 1 solved", "Easy"]
+  lesson.tab.click("On to the next")
+  wait(200ms)
+  expect lesson.tab.texts(css("h2")) == ["Lesson 2: Meet halfway"] and not lesson.is_solved()
+  expect lesson.tab.address() == "/?tree=hazel-2"
+
+  lesson.tab.back()
+  wait(200ms)
+  expect lesson.is_solved()
+}
+
+test "the last lesson leads to the birches, and the last birch nowhere" {
+  tab = seam_lesson().tab
+  tab.click("Next tree")
+  expect tab.texts(css("h2")) == ["Birch no. 1"]
+  tab.visit("/?tree=birch-9999")
+  expect tab.is_disabled("Next tree")
+}
+
+test "each wood opens where it was left, and so does the page" {
+  tab = sit_at("birch-7", 6, 4).tab
+  tab.click(css("[role=tab]", showing: "Beech"))
+  expect tab.texts(css("h2")) == ["Beech no. 1"]
+  tab.click(css("[role=tab]", showing: "Birch"))
+  expect tab.texts(css("h2")) == ["Birch no. 7"]
+  tab.visit("/")
+  expect tab.texts(css("h2")) == ["Birch no. 7"] and tab.address() == "/?tree=birch-7"
+}
+
+test "shelves and marks are still there after a visit to another tree, and after a reload" {
+  lesson = seam_lesson()
+  lesson.drag("B2", -2)
+  lesson.tap("A1")
+  lesson.tab.click("Previous tree")
+  wait(200ms)
+  expect lesson.drawn() == ["...#..", "..#..#", ".#..#."]
+  lesson.tab.click("Next tree")
+  lesson.tab.reload()
+  wait(200ms)
+  expect lesson.drawn() == ["x#.#..", "##...#", "..#.#."]
+}
+
+test "two tabs on one tree share their moves, and a tab on another keeps to its own" {
+  set_time_limit(120s)
+  (one, two, other) = (first_lesson(), first_lesson(), seam_lesson())
+  one.drag("B1", 1)
+  two.tap("A2")
+  other.drag("D1", 1)
+  expect one.drawn() == [".##..#", "x#.#.#"] and two.drawn() == one.drawn()
+  expect other.drawn() == [".#.##.", ".#....", "..#.#."]
+}
+
+test "the game can be played when nothing can be saved, or what's saved is nonsense" {
+  lesson = first_lesson()
+  lesson.tab.store(:local, "shelves", "nonsense")
+  lesson.tab.reload()
+  wait(200ms)
+  lesson.tab.set_storage_full(true)
+  lesson.drag("B1", 2)
+  expect lesson.is_solved()
 }

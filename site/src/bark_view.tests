@@ -86,7 +86,7 @@ test "the list of clues says what each shelf shelters, and what each column has"
   lesson = totals_lesson()
   lesson.drag("D1", 3)
   lesson.drag("C2", -1)
-  expect lesson.tab.texts(css("li")) == [
+  expect lesson.tab.texts(css(".table li")) == [
     "The 3 at D1 spans D to A, and shelters 2 shelves.",
     "The 2 at C2 spans B to C, and shelters 1 shelf.",
     "The 0 at F2 shelters 0 shelves.",

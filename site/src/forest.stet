@@ -39,6 +39,12 @@ pub fn Tree.parse(id: Str) -> Tree? {
   Tree.find(try Wood.from_name(wood), try (try number).to_int())
 }
 
+// The lessons lead on to the easiest wood.
+pub fn Tree.next(self) -> Tree? {
+  if @wood == :hazel and @number == lessons.all.size { return Tree { wood: :birch, number: 1 } }
+  Tree.find(@wood, @number + 1)
+}
+
 pub fn Tree.lesson(self) -> Lesson? {
   if @wood == :hazel { lessons.all[@number - 1] } else { none }
 }

@@ -1,26 +1,57 @@
 // The state of the page: which tree is being played, and how far the player has got.
 import router
+import storage
 import worker
 import ./forest { Tree }
 import ./play/play { Play }
+import ./play/progress { Progress, SavedBoard }
 
-pub live tree = Tree.parse(router.query("tree") else "") else forest.first_tree
+live saved = storage.slot("shelves", Progress {}, on.outside_change: follow_other_tab())
+
+pub live progress = @saved.value
+
+// The address names the tree, so that it can be sent to a friend.
+live named_tree = Tree.parse(router.query("tree") else "")
+pub live tree = @named_tree else @progress.last_tree()
 
 // This is none while the setter is at work.
 pub var current: Play? = none
+
+pub live is_solved = @current?.is_solved() == true
+
+pub fn open(chosen: Tree) { router.step("?tree={chosen.id()}") }
+
+task name_the_tree {
+  run while @named_tree is none
+
+  router.replace("?tree={@tree.id()}")
+}
 
 task set_puzzle {
   restart on @tree
 
   chosen = @tree
   @current = none
+  @saved.change(it => it.visit(chosen))
 
   // If the worker can't be loaded, it's better to hold up the page than to have no puzzle.
   puzzle = await worker.run(() => forest.puzzle_on(chosen)) else forest.puzzle_on(chosen)
-  @current = Play(chosen, puzzle)
+  @current = Play(chosen, puzzle, @progress.board_on(chosen, puzzle.clues.buds))
 }
 
-// Every move goes through here.
+// Every move goes through here, so that none goes unsaved.
 pub fn make(move: fn(edit Play)) {
-  if edit @current is some(play) { move(edit play) }
+  var play = @current else return
+  move(edit play)
+  has_changed = @current?.board != play.board
+  (played, board, is_done) = (play.tree, SavedBoard.of(play.board), play.is_solved())
+  @current = play
+  if has_changed { @saved.change(it => it.record(played, board, is_done)) }
+}
+
+// If the same tree is open in two tabs, each takes up the other's moves.
+fn follow_other_tab() {
+  play = @current else return
+  board = @progress.board_on(play.tree, play.puzzle.clues.buds)
+  if board != play.board { @current = Play(play.tree, play.puzzle, board) }
 }

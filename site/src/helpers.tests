@@ -68,7 +68,7 @@ pub fn Sitting.color(self, cell: Str, across: F64 = 0.5, down: F64 = 0.5) -> Tes
 
 // Reads a lesson's canvas back, with `#` for a shelf, `x` for a mark and `.` for bare bark.
 pub fn Sitting.drawn(self) -> List<Text> {
-  wait(1s)
+  wait(500ms)
   List.filled_by(
     @height,
     row => List
@@ -86,4 +86,4 @@ pub fn Sitting.is_solved(self) -> Bool {
   @tab.has_text(css("main"), "Every shelf has found its width.")
 }
 
-pub fn Sitting.message(self) -> Text { @tab.texts(css(".message")).join("") }
+pub fn Sitting.message(self) -> Text { @tab.texts(css(".message p")).join("") }

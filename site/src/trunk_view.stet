@@ -16,7 +16,6 @@ import ./play/play { Play }
 // While the setter is at work, the trunk is bare.
 live size = game.current.map(play => (play.board.trunk.girth, play.board.trunk.height)) else (8, 6)
 live shapes = game.current.map(play => shapes_of(play.shown().trunk)) else []
-live is_solved = game.current?.is_solved() == true
 live held_place = held_place_in(game.current)
 
 // How far round the trunk the middle of the shelf that's being stretched is, in turns.
@@ -32,7 +31,7 @@ pub view TurningTrunk(tree: Tree) {
   var pointer: Int? = none
 
   task celebrate {
-    run while @is_solved
+    run while game.is_solved
 
     @spin.twirl()
   }
@@ -45,7 +44,8 @@ pub view TurningTrunk(tree: Tree) {
       if @held_place is some(place) { @spin.face(place) }
       @spin.advance(seconds, is_still: is_still)
       shown.shapes = motion.grown(shown.shapes, @shapes, seconds)
-      shown.glow = motion.eased(shown.glow, if @is_solved { 1.0 } else { 0.0 }, seconds, lag: 0.6)
+      shown.glow =
+        motion.eased(shown.glow, if game.is_solved { 1.0 } else { 0.0 }, seconds, lag: 0.6)
       if not is_still { shown.seconds += seconds }
 
       extent = extent_of(canvas)

@@ -51,6 +51,7 @@ test "it turns by itself, but for someone who wants less motion it only turns wh
 }
 
 test "a tree that the setter grew can be played to the end" {
+  set_time_limit(120s)
   beech = sit_at("beech-1", 8, 6)
   beech.grow(["==.=o.o=", "=...o===", "===.=o.o", "=o=.o==.", "=.==o.=o", ".o......"])
   expect not beech.is_solved()

@@ -18,8 +18,10 @@ pub type Play {
   pub readonly cursor: Cell? = none,
 }
 
-pub fn Play.new(tree: Tree, take puzzle: Puzzle) -> Play {
-  Play { tree, board: Board(puzzle.clues.buds), puzzle }
+pub fn Play.new(tree: Tree, take puzzle: Puzzle, take board: Board) -> Play {
+  require puzzle.clues.buds.is_within(board.trunk)
+
+  Play { tree, puzzle, board }
 }
 
 // The board that's on the screen.

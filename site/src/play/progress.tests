@@ -1,0 +1,30 @@
+import ../rules/helpers { Small, Sprout, sketch_of, trunk_from }
+import ../rules/sketch
+
+test "a board comes back as it was saved" (sprouts: List<Sprout>, marks: List<(Small, Small)>) {
+  var board = Board(trunk_from(sprouts, height: 8, girth: 8))
+  for (row, column) in marks { board.set_mark(Cell { row, column }, true) }
+  expect SavedBoard.of(board).restored(board.trunk.buds()) == board
+}
+
+test "a saved board that breaks the rules is cut down to fit" {
+  saved = SavedBoard { reaches: [-4, 99, 5, 0], marks: [(0, 1), (0, 2), (7, 0), (0, -1)] }
+  board = saved.restored(sketch.read(["o..o.."]))
+  expect sketch_of(board.trunk) == ["o=.o.."] and board.marks == [Cell { row: 0, column: 2 }]
+}
+
+test "one that's for another number of shelves is dropped" {
+  buds = sketch.read(["o..o.."])
+  expect SavedBoard { reaches: [1, 1], marks: [(0, 2)] }.restored(buds) == Board(buds)
+}
+
+test "each wood remembers its own last tree" {
+  var progress = Progress { recent: ["nonsense"] }
+  expect progress.last_tree() == first_tree
+  for id in ["oak-3", "birch-2", "oak-5", "birch-9"] {
+    progress.visit(Tree.parse(id) else panic("{id}"))
+  }
+
+  expect progress.last_tree().id() == "birch-9"
+  expect [Wood.oak, Wood.pine].map(wood => progress.last_in(wood).id()) == ["oak-5", "pine-1"]
+}

@@ -103,3 +103,7 @@ main { grid-area: main; padding: 0 2rem 1rem }
 .message p { margin: 0; color: var(--faint); text-align: center; text-wrap: balance }
 .message .triumph { font: italic 1.35rem var(--font-heading); color: #d7ffaa }
 .message button { flex: none }
+
+.bark:focus-visible { outline-offset: 0; border-radius: 0.5rem }
+
+.toolbar { display: flex; flex: none; justify-content: center; gap: 0.4rem }

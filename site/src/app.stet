@@ -5,13 +5,14 @@ import widgets/tabs
 import ./bark_view { Bark }
 import ./forest { Tree, Wood }
 import ./game
+import ./toolbar { Toolbar }
 import ./trunk_view { TurningTrunk }
 import ./words
 
 const config = site.Config { base: "./" }
 
 view Page() {
-  <div class="page dark" class.solved={game.is_solved}>
+  <div class="page dark" class.solved={game.is_solved} on.keydown={toolbar.take_key(event)}>
     <title>"{game.tree.title()} · Shelves Around the Trunk"</title>
     <header>
       <h1>"Shelves " <small>"Around the Trunk"</small></h1>
@@ -29,6 +30,7 @@ view Page() {
           }
         </div>
         <Message/>
+        <Toolbar/>
       </tabs.Panel>
     </main>
   </div>

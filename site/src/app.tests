@@ -7,7 +7,7 @@ test "the page opens at the first lesson" {
   tab = open_tab("/")
   wait(100ms)
   expect tab.texts(css("h2")) == ["Lesson 1: Stretch a shelf"]
-  expect tab.is_visible(role(:img, "The unrolled bark"))
+  expect tab.is_visible(css(".bark"))
 }
 
 test "an address names a tree, and a newcomer whose address names none gets the first lesson" {

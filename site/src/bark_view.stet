@@ -12,24 +12,28 @@ import ./words
 
 pub view Bark(play: Play) {
   live trunk = play.board.trunk
-  live goal = Picture.of(play)
+  var is_keyed = false
+  live goal = Picture.of(play, @is_keyed)
 
   // Only the pointer that went down first is followed, so a stray finger does no harm.
   var pointer: Int? = none
 
   fn spot_of(event: PointerEvent) -> Spot {
-    Frame.of(@trunk, event.width, event.height).spot_at(event.x, event.y)
+    spot = Frame.of(@trunk, event.width, event.height).spot_at(event.x, event.y)
+    Spot { ..spot, column: spot.column + play.roll }
   }
 
   fn press(event: PointerEvent) {
     if event.button != 0 or @pointer is not none { return }
     @pointer = event.id
+    @is_keyed = false
     spot = spot_of(event)
     game.make((edit it) => it.press(spot))
   }
 
   fn follow(event: PointerEvent) {
     if @pointer is some(id) and id != event.id { return }
+    @is_keyed = false
     spot = spot_of(event)
     game.make((edit it) => it.point_at(spot))
   }
@@ -38,6 +42,24 @@ pub view Bark(play: Play) {
     if @pointer != event.id { return }
     @pointer = none
     game.make((edit it) => if is_canceled { it.cancel() } else { it.lift() })
+  }
+
+  fn take_key(event: KeyEvent) {
+    if event.ctrl or event.alt or event.meta { return }
+    match event.key {
+      "ArrowLeft" if event.shift => game.make((edit it) => it.nudge(:left))
+      "ArrowRight" if event.shift => game.make((edit it) => it.nudge(:right))
+      "ArrowLeft" => game.make((edit it) => it.move_cursor(across: -1))
+      "ArrowRight" => game.make((edit it) => it.move_cursor(across: 1))
+      "ArrowUp" => game.make((edit it) => it.move_cursor(down: -1))
+      "ArrowDown" => game.make((edit it) => it.move_cursor(down: 1))
+      " " => if not event.repeat { game.make((edit it) => it.toggle_mark()) }
+      "Escape" => game.make((edit it) => it.cancel())
+      else => return
+    }
+
+    @is_keyed = true
+    event.prevent_default()
   }
 
   // Paints the canvas again whenever its picture or its size has changed.
@@ -57,10 +79,12 @@ pub view Bark(play: Play) {
   <canvas
     class="bark"
     class.over-shelf={@goal.chosen is not none and not play.is_solved()}
-    role="img"
-    aria-label="The unrolled bark"
+    role="application"
+    tabindex="0"
+    aria-label="The unrolled bark. Arrows move, Shift with an arrow stretches, and Space marks."
     style.--across="{cells_across(@trunk.girth)}"
     style.--down="{cells_down(@trunk.height)}"
+    on.keydown={take_key(event)}
     on.pointerdown={press(event)}
     on.pointermove={follow(event)}
     on.pointerup={release(event)}

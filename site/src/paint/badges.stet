@@ -80,3 +80,20 @@ pub fn draw_mark(pen: Pen, frame: Frame, cell: Cell, color: Str) {
     line(pen, (x - arm, y + arm), (x + arm, y - arm))
   }
 }
+
+pub fn draw_box(pen: Pen, frame: Frame, cell: Cell, color: Str) {
+  (x, y) = (frame.x(F64(cell.column)), frame.y(F64(cell.row)))
+  pen.begin_path()
+  pen.round_rect(
+    x + 2.0,
+    y + 2.0,
+    frame.cell_width() - 4.0,
+    frame.cell_height() - 4.0,
+    frame.unit() * 0.12,
+  )
+  for (style, width) in [(colors.ink, 5.0), (color, 3.0)] {
+    pen.stroke_style = style
+    pen.line_width = width
+    pen.stroke()
+  }
+}

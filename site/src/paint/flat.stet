@@ -20,22 +20,25 @@ pub fn draw(pen: Pen, frame: Frame, picture: Picture, texture: OffscreenCanvas) 
     frame.unit() * 0.16,
   )
   pen.clip()
-  repeated(pen, frame, () => draw_bark(pen, frame, texture))
+  repeated(pen, frame, picture.roll, () => draw_bark(pen, frame, texture))
   if picture.chosen is some(chosen) {
-    repeated(pen, frame, () => draw_shafts(pen, frame, picture, chosen))
+    repeated(pen, frame, picture.roll, () => draw_shafts(pen, frame, picture, chosen))
   }
 
-  repeated(pen, frame, () => draw_fungi(pen, frame, picture))
+  repeated(pen, frame, picture.roll, () => draw_fungi(pen, frame, picture))
   draw_seams(pen, frame)
   pen.restore()
   draw_labels(pen, frame, picture)
 }
 
 // Draws something once for each turn of the trunk that may be in view.
-fn repeated(pen: Pen, frame: Frame, draw_turn: fn()) {
-  for turn in -1..=1 {
+fn repeated(pen: Pen, frame: Frame, roll: F64, draw_turn: fn()) {
+  for turn in -1..=2 {
     pen.save()
-    pen.translate(F64(turn * frame.girth) * frame.cell_width(), 0)
+    pen.translate(
+      (F64(turn * frame.girth) - roll.floor_mod(F64(frame.girth))) * frame.cell_width(),
+      0,
+    )
     draw_turn()
     pen.restore()
   }
@@ -72,7 +75,7 @@ fn draw_fungi(pen: Pen, frame: Frame, picture: Picture) {
   for index, shape in picture.shapes {
     draw_shelf(pen, frame, shape, picture.look)
     if picture.chosen is some(chosen) {
-      if chosen.shelf == index { draw_handles(pen, frame, shape) }
+      if chosen.shelf == index and chosen.can_stretch { draw_handles(pen, frame, shape) }
       if chosen.shafts.any(shaft => shaft.lands_on == index) {
         draw_halo(pen, frame, shape, colors.shelter)
       }
@@ -80,6 +83,8 @@ fn draw_fungi(pen: Pen, frame: Frame, picture: Picture) {
 
     badges.draw_number(pen, frame, shape.root, picture.tally.numbers[index])
   }
+
+  if picture.cursor is some(cell) { badges.draw_box(pen, frame, cell, "white") }
 }
 
 // A shaft that lands on a shelf is bright all the way down, and one that finds none fades out.
@@ -176,7 +181,7 @@ fn draw_labels(pen: Pen, frame: Frame, picture: Picture) {
   }
 
   for column, total in picture.tally.totals {
-    x = frame.x(F64(column) + 0.5)
+    x = frame.x((F64(column) + 0.5 - picture.roll).floor_mod(F64(frame.girth)))
     write(pen, words.letter(column), x, frame.y(-0.23), size, colors.label)
     if total is some(count) { badges.draw_total(pen, frame, x, count) }
   }

@@ -7,7 +7,7 @@ import ./motion
 import ./shape { Shape, shapes_of }
 
 // The shelf that the player is looking at, and what lies beneath it.
-pub data Chosen { shelf: Size, shafts: List<Shaft> }
+pub data Chosen { shelf: Size, shafts: List<Shaft>, can_stretch: Bool }
 
 pub data Picture {
   look: Look,
@@ -15,21 +15,34 @@ pub data Picture {
   marks: List<Cell>,
   tally: Tally,
   chosen: Chosen?,
+  roll: F64,
+
+  // The cursor is only drawn for someone who's using the keys.
+  cursor: Cell?,
 }
 
-pub fn Picture.of(play: Play) -> Picture {
+pub fn Picture.of(play: Play, shows_cursor: Bool) -> Picture {
   board = play.shown()
   Picture {
     look: look_of(play.tree.wood),
     shapes: shapes_of(board.trunk),
     marks: if play.is_solved() { [] } else { board.marks },
     tally: play.tally(),
-    chosen: play.chosen_shelf()
-      .map(shelf => Chosen { shelf, shafts: shafts_under(board.trunk, shelf) }),
+    roll: F64(play.roll),
+    cursor: if shows_cursor { play.cursor } else { none },
+    chosen: play.chosen_shelf().map(shelf => Chosen {
+      shelf,
+      shafts: shafts_under(board.trunk, shelf),
+      can_stretch: not play.is_solved(),
+    }),
   }
 }
 
 // The picture to show after some seconds more, on the way from this one to `goal`.
 pub fn Picture.toward(self, goal: Picture, seconds: F64) -> Picture {
-  Picture { ..goal, shapes: motion.grown(@shapes, goal.shapes, seconds) }
+  Picture {
+    ..goal,
+    shapes: motion.grown(@shapes, goal.shapes, seconds),
+    roll: motion.eased(@roll, goal.roll, seconds),
+  }
 }

@@ -1,9 +1,11 @@
 // A puzzle that someone is playing, and the moves that they can make.
+import extra/undo { History }
 import ../forest { Tree }
 import ../rules/board { Board }
-import ../rules/shelf { Cell }
+import ../rules/shelf { Cell, Side }
+import ../rules/trunk { End }
 import ../solver/puzzle { Puzzle }
-import ./gesture { Gesture, Spot }
+import ./gesture { Gesture, Spot, offset_in, side_of }
 import ./tally { Tally }
 
 pub type Play {
@@ -16,6 +18,10 @@ pub type Play {
 
   // The cell that the player is pointing at.
   pub readonly cursor: Cell? = none,
+
+  // How many columns the bark has been rolled to the left. It keeps counting past a whole turn.
+  pub readonly roll: Int = 0,
+  history: History<Board> = History.new(),
 }
 
 pub fn Play.new(tree: Tree, take puzzle: Puzzle, take board: Board) -> Play {
@@ -55,7 +61,71 @@ pub fn Play.point_at(edit self, spot: Spot) {
 pub fn Play.look_away(edit self) { @cursor = none }
 
 pub fn Play.lift(edit self) {
-  if @gesture.take() is some(gesture) { @board = gesture.board }
+  if @gesture.take() is some(gesture) { @commit(gesture.board) }
 }
 
 pub fn Play.cancel(edit self) { @gesture = none }
+
+// A move that changes nothing isn't a step to undo.
+fn Play.commit(edit self, board: Board) {
+  @gesture = none
+  if board != @board { @history.record(replace(edit @board, board)) }
+}
+
+pub fn Play.can_undo(self) -> Bool { @history.can_undo() }
+
+pub fn Play.can_redo(self) -> Bool { @history.can_redo() }
+
+pub fn Play.undo(edit self) {
+  @gesture = none
+  @history.undo(edit @board)
+}
+
+pub fn Play.redo(edit self) {
+  @gesture = none
+  @history.redo(edit @board)
+}
+
+pub fn Play.is_untouched(self) -> Bool { @board == Board(@puzzle.clues.buds) }
+
+pub fn Play.start_over(edit self) { @commit(Board(@puzzle.clues.buds)) }
+
+// Rolling moves the seam, so that a shelf that crosses it can be seen whole.
+pub fn Play.roll_by(edit self, columns: Int) {
+  @gesture = none
+  @roll += columns
+}
+
+// Moves the cursor by keys. It goes round the trunk, and stops at the top and the bottom.
+pub fn Play.move_cursor(edit self, down: Int = 0, across: Int = 0) {
+  trunk = @board.trunk
+  spot = match @cursor {
+    some(cell) => Spot {
+      row: (cell.row + down).clamp(0, trunk.height - 1),
+      column: cell.column + across,
+    }
+    none => Spot { row: 0, column: @roll }
+  }
+
+  @gesture = none
+  @cursor = spot.cell(@board.trunk)
+}
+
+// Moves the end on the cursor's side of its shelf by one cell, and takes the cursor along.
+pub fn Play.nudge(edit self, toward: Side) {
+  cell = @cursor else return
+  shelf = @board.trunk.shelf_at(cell) else return
+  if @is_solved() { return }
+
+  end = End { shelf, side: side_of(offset_in(@board.trunk, shelf, cell)) else toward }
+  var board = copy @board
+  board.stretch(end, board.trunk.reach(end) + (if end.side == toward { 1 } else { -1 }))
+  @cursor = board.cell_at(end, board.trunk.reach(end))
+  @commit(board)
+}
+
+pub fn Play.toggle_mark(edit self) {
+  cell = @cursor else return
+  @press(Spot { row: cell.row, column: cell.column })
+  @lift()
+}

@@ -1,0 +1,62 @@
+// The buttons under the bark, and the keys that do the same.
+import icons { Icon }
+import widgets/shortcuts { Command, Listener }
+import ./game
+import ./play/play { Play }
+
+pub table Action | label: Str   | keys: Str {
+  roll_left      | "Roll left"  | "a"
+  roll_right     | "Roll right" | "d"
+  undo           | "Undo"       | "mod+z"
+  redo           | "Redo"       | "mod+shift+z"
+  start_over     | "Start over" | ""
+}
+
+pub const commands = Action.all.map(id => Command { id, label: id.label, keys: id.keys })
+
+var listener = Listener()
+
+pub fn take_key(event: KeyEvent) {
+  if @listener.press(event, commands) is some(chosen) { perform(chosen) }
+}
+
+fn perform(chosen: Action) {
+  game.make((edit play) => match chosen {
+    :undo => play.undo()
+    :redo => play.redo()
+    :start_over => play.start_over()
+    :roll_left => play.roll_by(1)
+    :roll_right => play.roll_by(-1)
+  })
+}
+
+fn is_possible(chosen: Action, play: Play) -> Bool {
+  match chosen {
+    :undo => play.can_undo()
+    :redo => play.can_redo()
+    :start_over => not play.is_untouched()
+    :roll_left | :roll_right => true
+  }
+}
+
+pub view Toolbar() {
+  <div class="toolbar">
+    <Tool does={:roll_left}><Icon name={icons.arrow_left_to_line}/></Tool>
+    <Tool does={:roll_right}><Icon name={icons.arrow_right_to_line}/></Tool>
+    <Tool does={:undo}><Icon name={icons.undo_2}/></Tool>
+    <Tool does={:redo}><Icon name={icons.redo_2}/></Tool>
+    <Tool does={:start_over}><Icon name={icons.eraser}/></Tool>
+  </div>
+}
+
+view Tool(does: Action, children: view()) {
+  <button
+    class="tool"
+    aria-label={does.label}
+    disabled={game.current.map(play => is_possible(does, play)) != true}
+    on.click={perform(does)}
+  >
+    children()
+    <span class="wide-only">{does.label}</span>
+  </button>
+}

@@ -1,0 +1,69 @@
+import test_tabs { css, wait }
+import ./helpers { bark, first_lesson, seam_lesson, totals_lesson }
+
+with test_tabs
+
+test "a drag is one step to undo, and a press that changes nothing is none" {
+  lesson = seam_lesson()
+  lesson.tap("B2")
+  expect ["Undo", "Redo", "Start over"].all(button => lesson.tab.is_disabled(button))
+  lesson.drag("B2", -2)
+  lesson.tap("A1")
+  lesson.tab.click("Undo")
+  expect lesson.drawn() == [".#.#..", "##...#", "..#.#."]
+  lesson.tab.press("ctrl+z")
+  expect lesson.drawn() == [".#.#..", ".#....", "..#.#."] and lesson.tab.is_disabled("Undo")
+  lesson.tab.click("Redo")
+  lesson.tab.press("ctrl+shift+z")
+  expect lesson.drawn() == ["x#.#..", "##...#", "..#.#."] and lesson.tab.is_disabled("Redo")
+}
+
+test "starting over can be undone, and a tree that was solved stays counted" {
+  lesson = first_lesson()
+  lesson.drag("B1", 2)
+  lesson.tab.click("Start over")
+  expect lesson.drawn() == [".#...#", ".#.#.#"] and not lesson.is_solved()
+  expect lesson.tab.texts(css("h2 .badge")) == ["Solved"]
+  lesson.tab.click("Undo")
+  expect lesson.is_solved()
+  expect lesson.tab.texts(css("[role=tab] small"))[0] == "Start here · 1 solved"
+}
+
+test "Undo or Escape in the middle of a drag drops the drag" {
+  lesson = first_lesson()
+  lesson.tap("A2")
+  lesson.point_at("B1")
+  lesson.tab.pointer_down()
+  lesson.point_at("C1")
+  key = each("ctrl+z", "escape")
+  lesson.tab.press(key)
+  lesson.point_at("D1")
+  lesson.tab.pointer_up()
+  expect lesson.drawn() == [".#...#", if key == "escape" { "x#.#.#" } else { ".#.#.#" }]
+}
+
+test "rolling the bark moves the shelves, the totals and what the pointer finds" {
+  lesson = totals_lesson()
+  lesson.tab.click("Roll left")
+  expect lesson.drawn() == ["..#...", ".#..#.", "#..#.."]
+  expect ["A4", "B4", "C4", "F4"].map(cell => lesson.color(cell).a) == [0, 255, 0, 255]
+  lesson.drag("C1", 1)
+  expect lesson.message() == "The 3 at D1 spans D to E, and shelters 1 shelf."
+  lesson.tab.press("d")
+  lesson.tab.press("d")
+  expect lesson.drawn() == ["....##", "#..#..", "..#..#"]
+}
+
+test "a puzzle can be solved by the keys alone" {
+  lesson = seam_lesson()
+  lesson.tab.focus(bark)
+  for key in ["right", "space", "down", "right", "shift+left", "shift+left", "shift+left"] {
+    lesson.tab.press(key)
+  }
+
+  expect lesson.drawn() == ["x#.#..", "##..##", "..#.#."]
+  for key in ["shift+right", "up", "left", "left", "shift+right"] { lesson.tab.press(key) }
+  expect lesson.message() == "The 2 at D1 spans D to E, and shelters 1 shelf."
+  lesson.tab.press("shift+right")
+  expect lesson.is_solved()
+}

@@ -102,8 +102,10 @@ main { grid-area: main; padding: 0 2rem 1rem }
 .message { display: flex; flex: none; align-items: center; justify-content: center; gap: 1rem; height: 3.75rem }
 .message p { margin: 0; color: var(--faint); text-align: center; text-wrap: balance }
 .message .triumph { font: italic 1.35rem var(--font-heading); color: #d7ffaa }
+.message .hint { color: #ffc2f0 }
 .message button { flex: none }
 
 .bark:focus-visible { outline-offset: 0; border-radius: 0.5rem }
 
 .toolbar { display: flex; flex: none; justify-content: center; gap: 0.4rem }
+.tool { min-width: 5.75rem }

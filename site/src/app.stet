@@ -5,6 +5,7 @@ import widgets/tabs
 import ./bark_view { Bark }
 import ./forest { Tree, Wood }
 import ./game
+import ./hint_words
 import ./toolbar { Toolbar }
 import ./trunk_view { TurningTrunk }
 import ./words
@@ -90,7 +91,13 @@ view Message() {
         </button>
       }
     } else if game.current is some(play) {
-      <p role="status">{words.commentary(play) else words.reminder}</p>
+      <p role="status" class.hint={play.hint is not none}>
+        if play.hint is some(hint) {
+          {hint_words.explain(hint, play.board, play.puzzle.clues)}
+        } else {
+          {words.commentary(play) else words.reminder}
+        }
+      </p>
     }
   </div>
 }

@@ -10,6 +10,7 @@ pub table Action | label: Str   | keys: Str {
   undo           | "Undo"       | "mod+z"
   redo           | "Redo"       | "mod+shift+z"
   start_over     | "Start over" | ""
+  hint           | "Hint"       | "h"
 }
 
 pub const commands = Action.all.map(id => Command { id, label: id.label, keys: id.keys })
@@ -25,6 +26,7 @@ fn perform(chosen: Action) {
     :undo => play.undo()
     :redo => play.redo()
     :start_over => play.start_over()
+    :hint => play.take_hint()
     :roll_left => play.roll_by(1)
     :roll_right => play.roll_by(-1)
   })
@@ -35,6 +37,7 @@ fn is_possible(chosen: Action, play: Play) -> Bool {
     :undo => play.can_undo()
     :redo => play.can_redo()
     :start_over => not play.is_untouched()
+    :hint => not play.is_solved()
     :roll_left | :roll_right => true
   }
 }
@@ -46,17 +49,22 @@ pub view Toolbar() {
     <Tool does={:undo}><Icon name={icons.undo_2}/></Tool>
     <Tool does={:redo}><Icon name={icons.redo_2}/></Tool>
     <Tool does={:start_over}><Icon name={icons.eraser}/></Tool>
+    <Tool does={:hint}><Icon name={icons.lightbulb}/></Tool>
   </div>
 }
 
 view Tool(does: Action, children: view()) {
+  live is_offer = does == :hint and game.current?.hint is not none
+  live label = if @is_offer { "Do it" } else { does.label }
+
   <button
     class="tool"
-    aria-label={does.label}
+    class.primary={@is_offer}
+    aria-label={@label}
     disabled={game.current.map(play => is_possible(does, play)) != true}
     on.click={perform(does)}
   >
     children()
-    <span class="wide-only">{does.label}</span>
+    <span>{@label}</span>
   </button>
 }

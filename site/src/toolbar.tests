@@ -67,3 +67,38 @@ test "a puzzle can be solved by the keys alone" {
   lesson.tab.press("shift+right")
   expect lesson.is_solved()
 }
+
+test "a hint gives its reason and boxes its cell, and only then can make its move" {
+  lesson = first_lesson()
+  lesson.tab.click("Hint")
+  expect lesson.message()
+    == "The 2 at B1 has to reach right to D1. Otherwise it couldn't shelter 2 shelves."
+  expect lesson.drawn() == [".#...#", ".#.#.#"]
+  expect ["C1", "D1"].map(cell => lesson.color(cell, down: 0.02).b > 200) == [false, true]
+  lesson.tab.click("Do it")
+  expect lesson.is_solved() and lesson.tab.is_disabled("Hint")
+}
+
+test "a hint points out mistakes first" {
+  lesson = first_lesson()
+  lesson.tap("C1")
+  lesson.drag("F1", -1)
+  lesson.tab.press("h")
+  expect lesson.message() == "The 1 at F1 reaches too far left. Draw it back from E1."
+  lesson.tab.press("h")
+  lesson.tab.press("h")
+  expect lesson.message() == "C1 is marked as bare, but a shelf belongs there."
+  lesson.tab.press("h")
+  expect lesson.drawn() == [".#...#", ".#.#.#"]
+}
+
+test "a hint goes away when the board changes, by a move or by Undo" {
+  lesson = first_lesson()
+  lesson.tab.click("Hint")
+  lesson.tap("A2")
+  expect lesson.message() == "A2 is marked as bare."
+  lesson.tab.click("Hint")
+  expect lesson.tab.is_visible("Do it")
+  lesson.tab.click("Undo")
+  expect not lesson.tab.is_visible("Do it")
+}

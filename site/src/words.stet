@@ -8,12 +8,12 @@ pub const reminder = "Drag a shelf to stretch it. Tap the bark to mark it as bar
 
 pub fn letter(column: Column) -> Text { "{Char(u8('A' + column))}" }
 
-fn cell_name(cell: Cell) -> Text { "{letter(cell.column)}{cell.row + 1}" }
+pub fn cell_name(cell: Cell) -> Text { "{letter(cell.column)}{cell.row + 1}" }
 
-fn shelves(count: Int) -> Text { count.with_noun("shelf", "shelves") }
+pub fn shelves(count: Int) -> Text { count.with_noun("shelf", "shelves") }
 
 // This goes after "the", as in "the 2 at B1".
-fn shelf_name(clues: Clues, shelf: Size) -> Text {
+pub fn shelf_name(clues: Clues, shelf: Size) -> Text {
   "{clues.numbers[shelf]} at {cell_name(clues.buds.shelves[shelf].root)}"
 }
 

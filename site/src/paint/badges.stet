@@ -91,7 +91,19 @@ pub fn draw_box(pen: Pen, frame: Frame, cell: Cell, color: Str) {
     frame.cell_height() - 4.0,
     frame.unit() * 0.12,
   )
-  for (style, width) in [(colors.ink, 5.0), (color, 3.0)] {
+  stroke_boldly(pen, color)
+}
+
+// Circles the clue in a row. The totals are in the row below the last.
+pub fn draw_ring(pen: Pen, frame: Frame, x: F64, row: Int) {
+  pen.begin_path()
+  pen.arc(x, frame.y(F64(row) + 0.45), frame.unit() * 0.36, 0, tau)
+  stroke_boldly(pen, colors.hint)
+}
+
+// A dark edge keeps a line clear on pale bark and bright fungi.
+fn stroke_boldly(pen: Pen, color: Str) {
+  for (style, width) in [(colors.ink, 6.0), (color, 3.0)] {
     pen.stroke_style = style
     pen.line_width = width
     pen.stroke()

@@ -8,7 +8,7 @@ pub const met = "#2c6e3f"
 pub const too_many = "#c4302b"
 pub const moss = "#a9d66b"
 pub const shelter = "#5cc2ff"
-pub const hint = "#ffd84d"
+pub const hint = "#ff9de6"
 
 // Smooth bark has short dashes across it, and rough bark has long furrows down it.
 pub type Grain = smooth | rough

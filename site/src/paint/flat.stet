@@ -82,8 +82,12 @@ fn draw_fungi(pen: Pen, frame: Frame, picture: Picture) {
     }
 
     badges.draw_number(pen, frame, shape.root, picture.tally.numbers[index])
+    if picture.hints_at_number(index) {
+      badges.draw_ring(pen, frame, frame.x(F64(shape.root.column) + 0.5), shape.root.row)
+    }
   }
 
+  if picture.hinted is some(hinted) { badges.draw_box(pen, frame, hinted.cell, colors.hint) }
   if picture.cursor is some(cell) { badges.draw_box(pen, frame, cell, "white") }
 }
 
@@ -184,5 +188,6 @@ fn draw_labels(pen: Pen, frame: Frame, picture: Picture) {
     x = frame.x((F64(column) + 0.5 - picture.roll).floor_mod(F64(frame.girth)))
     write(pen, words.letter(column), x, frame.y(-0.23), size, colors.label)
     if total is some(count) { badges.draw_total(pen, frame, x, count) }
+    if picture.hints_at_total(column) { badges.draw_ring(pen, frame, x, frame.rows) }
   }
 }

@@ -6,6 +6,7 @@ import ../rules/shelf { Cell, Side }
 import ../rules/trunk { End }
 import ../solver/puzzle { Puzzle }
 import ./gesture { Gesture, Spot, offset_in, side_of }
+import ./hint { Hint, hint_for }
 import ./tally { Tally }
 
 pub type Play {
@@ -21,6 +22,9 @@ pub type Play {
 
   // How many columns the bark has been rolled to the left. It keeps counting past a whole turn.
   pub readonly roll: Int = 0,
+
+  // A hint is about the board as it was when it was asked for, so any change takes it away.
+  pub readonly hint: Hint? = none,
   history: History<Board> = History.new(),
 }
 
@@ -69,7 +73,9 @@ pub fn Play.cancel(edit self) { @gesture = none }
 // A move that changes nothing isn't a step to undo.
 fn Play.commit(edit self, board: Board) {
   @gesture = none
-  if board != @board { @history.record(replace(edit @board, board)) }
+  if board == @board { return }
+  @hint = none
+  @history.record(replace(edit @board, board))
 }
 
 pub fn Play.can_undo(self) -> Bool { @history.can_undo() }
@@ -78,17 +84,27 @@ pub fn Play.can_redo(self) -> Bool { @history.can_redo() }
 
 pub fn Play.undo(edit self) {
   @gesture = none
-  @history.undo(edit @board)
+  if @history.undo(edit @board) { @hint = none }
 }
 
 pub fn Play.redo(edit self) {
   @gesture = none
-  @history.redo(edit @board)
+  if @history.redo(edit @board) { @hint = none }
 }
 
 pub fn Play.is_untouched(self) -> Bool { @board == Board(@puzzle.clues.buds) }
 
 pub fn Play.start_over(edit self) { @commit(Board(@puzzle.clues.buds)) }
+
+// The first call shows a hint, and the next one makes its move.
+pub fn Play.take_hint(edit self) {
+  @gesture = none
+  if @hint is some(hint) {
+    @commit(hint.followed(@board, @puzzle.answer))
+  } else if not @is_solved() {
+    @hint = hint_for(@board, @puzzle)
+  }
+}
 
 // Rolling moves the seam, so that a shelf that crosses it can be seen whole.
 pub fn Play.roll_by(edit self, columns: Int) {

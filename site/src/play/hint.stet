@@ -1,0 +1,76 @@
+// Help for a player who's stuck: a mistake to take back, or else the solver's next step.
+import ../rules/board { Board }
+import ../rules/clues { Clues }
+import ../rules/shelf { Cell }
+import ../rules/trunk { End, Trunk }
+import ../solver/bounds { Clash }
+import ../solver/puzzle { Puzzle }
+import ../solver/steps { Step, next_steps, take_step }
+
+pub type Hint = too_long(End) | wrong_mark(Cell) | next(Step)
+
+pub fn hint_for(board: Board, puzzle: Puzzle) -> Hint? {
+  require board.trunk.has_roots_of(puzzle.answer)
+
+  // A hint never misleads.
+  claim match result {
+    some(:too_long(end)) => board.trunk.reach(end) > puzzle.answer.reach(end)
+    some(:wrong_mark(cell)) => board.marks.has(cell) and puzzle.answer.is_covered(cell)
+    some(:next(step)) => board.leads_to(puzzle.answer) and step.is_true_of(puzzle.answer)
+    none => board.leads_to(puzzle.answer)
+  }
+
+  mistake_in(board, puzzle.answer) else :next(try best_step(board, puzzle.clues))
+}
+
+fn mistake_in(board: Board, answer: Trunk) -> Hint? {
+  for shelf, mine in board.trunk.shelves {
+    if mine.left > answer.shelves[shelf].left { return :too_long(End { shelf, side: :left }) }
+    if mine.right > answer.shelves[shelf].right { return :too_long(End { shelf, side: :right }) }
+  }
+
+  :wrong_mark(try board.marks.first_where(cell => answer.is_covered(cell)))
+}
+
+// A step that stretches a shelf is best, and after that a mark that leads straight to one.
+fn best_step(board: Board, clues: Clues) -> Step? {
+  steps = next_steps(board, clues)
+  steps.first_where(step => step is :grow(_, _, _))
+    else steps.first_where(step => opens_the_way(step, board, clues))
+    else steps.first()
+}
+
+fn opens_the_way(step: Step, board: Board, clues: Clues) -> Bool {
+  var after = copy board
+  take_step(edit after, step)
+  next_steps(after, clues).any(later => later is :grow(_, _, _))
+}
+
+pub fn Hint.followed(self, board: Board, answer: Trunk) -> Board {
+  var after = copy board
+  match self {
+    :too_long(end) => after.stretch(end, answer.reach(end))
+    :wrong_mark(cell) => after.set_mark(cell, false)
+    :next(step) => take_step(edit after, step)
+  }
+
+  after
+}
+
+// The cell that a hint is about.
+pub fn Hint.cell(self, board: Board) -> Cell {
+  match self {
+    :too_long(end) => board.cell_at(end, board.trunk.reach(end))
+    :next(:grow(end, reach, _)) => board.cell_at(end, reach)
+    :wrong_mark(cell) | :next(:clear(cell, _)) => cell
+  }
+}
+
+// The clashes that a hint argues from.
+pub fn Hint.clashes(self) -> List<Clash> {
+  match self {
+    :next(:grow(_, _, clash)) => [clash]
+    :next(:clear(_, objections)) => objections.map(objection => objection.clash)
+    :too_long(_) | :wrong_mark(_) => []
+  }
+}

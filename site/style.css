@@ -109,3 +109,47 @@ main { grid-area: main; padding: 0 2rem 1rem }
 
 .toolbar { display: flex; flex: none; justify-content: center; gap: 0.4rem }
 .tool { min-width: 5.75rem }
+
+.help { width: 36rem; background: #18231b; color: var(--cream) }
+.help header { display: flex; align-items: center; justify-content: space-between }
+.help h2 { margin: 0; font: 600 1.5rem var(--font-heading) }
+.help li + li { margin-top: 0.4rem }
+.help strong { color: #ffd28a }
+.help :is(.met, .over) { padding: 0.05em 0.45em; border-radius: 1em; color: white }
+.help .met { background: #2c6e3f }
+.help .over { background: #c4302b }
+
+/* In an upright window, the trunk turns beside the title, and the puzzle has the whole width. */
+@media (max-width: 44rem), (max-aspect-ratio: 1) {
+  .page {
+    grid-template: "header trunk" clamp(7.5rem, 100dvh - 39rem, 26dvh) "main main" 1fr / minmax(0, 1fr) minmax(0, 1fr);
+    min-height: 41rem;
+  }
+
+  .page::before {
+    bottom: 62%;
+    background:
+      linear-gradient(transparent 25%, var(--night) 70%),
+      linear-gradient(91deg, transparent 53%, #14261b 53.5% 56%, transparent 56.5% 93%, #14261b 93.5% 97%, transparent 97.5%),
+      radial-gradient(ellipse 75% 100% at 72% 0, #9db56e, #41643f 45%, var(--night));
+  }
+
+  .page > header { flex-direction: column; align-items: start; justify-content: center; gap: 0.3rem; padding: 0 0 0 1rem }
+  .page > header > button { margin-left: -0.6rem }
+  h1 { font-size: clamp(2rem, 7vw, 3.5rem); line-height: 1.05 }
+  h1 small { display: block; font-size: 0.6em }
+  main { padding: 0 0.4rem 0.6rem }
+  .advice { font-size: 1rem }
+  .heading { padding-top: 0.2rem }
+
+  /* Rows are taller than columns are wide, if that gives a finger more to aim at. */
+  .bark { height: min(100cqh, max(var(--cell), min(var(--cell) * 1.3, 2.8rem)) * var(--down)) }
+
+  .message { height: 4.25rem; padding: 0 0.5rem; font-size: 0.875rem; line-height: 1.2 }
+  .message .triumph { font-size: 1.1rem }
+}
+
+@media (max-width: 60rem) {
+  .toolbar { gap: 0.2rem }
+  .tool { flex: 1; flex-direction: column; gap: 0.1rem; min-width: 0; height: auto; padding: 0.35rem 0; font-size: 0.72rem }
+}

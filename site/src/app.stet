@@ -5,6 +5,7 @@ import widgets/tabs
 import ./bark_view { Bark }
 import ./forest { Tree, Wood }
 import ./game
+import ./help { Help }
 import ./hint_words
 import ./toolbar { Toolbar }
 import ./trunk_view { TurningTrunk }
@@ -17,6 +18,7 @@ view Page() {
     <title>"{game.tree.title()} · Shelves Around the Trunk"</title>
     <header>
       <h1>"Shelves " <small>"Around the Trunk"</small></h1>
+      <Help/>
     </header>
     <TurningTrunk key={game.tree.id()} tree={game.tree}/>
     <main>

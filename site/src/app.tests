@@ -83,3 +83,24 @@ test "the game can be played when nothing can be saved, or what's saved is nonse
   lesson.drag("B1", 2)
   expect lesson.is_solved()
 }
+
+test "the rules open in a dialog, where the game's keys do nothing" {
+  lesson = first_lesson()
+  lesson.tab.click("How to play")
+  expect lesson.tab.has_text(role(:dialog), "Shelves in a row never touch")
+  lesson.tab.press("h")
+  lesson.tab.press("escape")
+  expect not lesson.tab.is_visible(role(:dialog)) and lesson.tab.is_visible("Hint")
+}
+
+test "the largest tree fits a phone, with the trunk and every button in view" {
+  tab = sit_at("oak-1", 12, 9).tab
+  tab.resize(360, 700)
+  wait(200ms)
+  expect not tab.overflows_horizontally(css("html"))
+  for box in tab.bounding_boxes(css("canvas, .tool")) {
+    expect box.x >= 0.0 and box.x + box.width <= 360.0 and box.y + box.height <= 700.0
+  }
+
+  expect tab.bounding_box(css(".bark")).width > 330.0
+}

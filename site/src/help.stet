@@ -1,0 +1,56 @@
+// The rules and the controls, in a dialog.
+import icons { Icon }
+import widgets/dialog
+import widgets/shortcuts
+import ./toolbar
+
+pub view Help() {
+  var is_open = false
+
+  <button class="ghost" aria-label="How to play" on.click={@is_open = true}>
+    <Icon name={icons.book_open}/>
+    <span>"How to play"</span>
+  </button>
+  if @is_open {
+    <dialog.Dialog class="help" aria-label="How to play" on.close={@is_open = false}>
+      <header>
+        <h2>"How to play"</h2>
+        <button class="ghost icon" aria-label="Close" on.click={@is_open = false}><Icon name={icons.x}/></button>
+      </header>
+      <Rules/>
+      <Controls/>
+    </dialog.Dialog>
+  }
+}
+
+view Rules() {
+  <p>"The grid is a tree's bark, unrolled, so its left and right edges join. Stretch each fungus sideways to its proper width."</p>
+  <ul>
+    <li>
+      <strong>"A number"</strong>
+      " counts the different shelves that lie directly beneath some part of that shelf, at any depth, with nothing between. Each counts once, however much of it is covered."
+    </li>
+    <li><strong>"A tag"</strong> " under a column says how many shelves hang in that column."</li>
+    <li><strong>"Shelves in a row never touch,"</strong> " even across the seam, and none rings the trunk."</li>
+  </ul>
+  <p>
+    "Every tree has one solution, which you can find without guessing. A clue turns "
+    <span class="met">"green"</span>
+    " while it's met, and "
+    <span class="over">"red"</span>
+    " while it has too many. A green shelf may still need to grow, for another clue's sake."
+  </p>
+}
+
+view Controls() {
+  <h3>"Controls"</h3>
+  <p>
+    "Drag a shelf to stretch or shorten it, and point at one to see what it shelters. Tap or brush the bark to mark it as bare. Roll the bark to move the seam."
+  </p>
+  <div class="wide-only">
+    <p>
+      "On the bark, the arrow keys move, " <kbd>"Shift"</kbd> " with an arrow stretches, and " <kbd>"Space"</kbd> " marks."
+    </p>
+    <shortcuts.Sheet commands={toolbar.commands}/>
+  </div>
+}

@@ -11,7 +11,7 @@ import ./toolbar { Toolbar }
 import ./trunk_view { TurningTrunk }
 import ./words
 
-const config = site.Config { base: "./" }
+const config = site.Config { base: "./", wasm: ["site/src/solver/setter"] }
 
 view Page() {
   <div class="page dark" class.solved={game.is_solved} on.keydown={toolbar.take_key(event)}>

@@ -1,7 +1,10 @@
 // All of the page's puzzles. Each is a tree, which is named by its wood and a number.
 import ./lessons { Lesson }
+import ./rules/clues { Clues }
+import ./rules/trunk { Trunk }
 import ./solver/puzzle { Puzzle }
 import ./solver/setter { Recipe }
+import ./solver/slides { sliding_columns }
 
 pub table Wood | title: Str | level: Str   | fungus: Str {
   hazel        | "Lessons"  | "Start here" | "cinnamon bracket"
@@ -57,7 +60,14 @@ pub fn Tree.title(self) -> Text {
   }
 }
 
+fn answer_on(tree: Tree) -> Trunk {
+  recipe = recipe_for(tree.wood) else return lessons.all[tree.number - 1].trunk()
+  var trunk = Trunk(recipe.height, recipe.girth)
+  for shelf in setter.set_shelves(recipe, tree.number) { trunk.add(shelf) }
+  trunk
+}
+
 pub fn puzzle_on(tree: Tree) -> Puzzle {
-  recipe = recipe_for(tree.wood) else return lessons.all[tree.number - 1].puzzle()
-  setter.set(recipe, tree.number)
+  answer = answer_on(tree)
+  Puzzle.of(Clues.of(answer, sliding_columns(answer))) else panic("a tree can't be solved")
 }

@@ -15,7 +15,9 @@ pub view Help() {
     <dialog.Dialog class="help" aria-label="How to play" on.close={@is_open = false}>
       <header>
         <h2>"How to play"</h2>
-        <button class="ghost icon" aria-label="Close" on.click={@is_open = false}><Icon name={icons.x}/></button>
+        <button class="ghost icon" aria-label="Close" on.click={@is_open = false}>
+          <Icon name={icons.x}/>
+        </button>
       </header>
       <Rules/>
       <Controls/>
@@ -24,14 +26,19 @@ pub view Help() {
 }
 
 view Rules() {
-  <p>"The grid is a tree's bark, unrolled, so its left and right edges join. Stretch each fungus sideways to its proper width."</p>
+  <p>
+    "The grid is a tree's bark, unrolled, so its left and right edges join. Stretch each fungus sideways to its proper width."
+  </p>
   <ul>
     <li>
       <strong>"A number"</strong>
       " counts the different shelves that lie directly beneath some part of that shelf, at any depth, with nothing between. Each counts once, however much of it is covered."
     </li>
     <li><strong>"A tag"</strong> " under a column says how many shelves hang in that column."</li>
-    <li><strong>"Shelves in a row never touch,"</strong> " even across the seam, and none rings the trunk."</li>
+    <li>
+      <strong>"Shelves in a row never touch,"</strong>
+      " even across the seam, and none rings the trunk."
+    </li>
   </ul>
   <p>
     "Every tree has one solution, which you can find without guessing. A clue turns "
@@ -49,7 +56,11 @@ view Controls() {
   </p>
   <div class="wide-only">
     <p>
-      "On the bark, the arrow keys move, " <kbd>"Shift"</kbd> " with an arrow stretches, and " <kbd>"Space"</kbd> " marks."
+      "On the bark, the arrow keys move, "
+      <kbd>"Shift"</kbd>
+      " with an arrow stretches, and "
+      <kbd>"Space"</kbd>
+      " marks."
     </p>
     <shortcuts.Sheet commands={toolbar.commands}/>
   </div>

@@ -1,8 +1,6 @@
 // Four small puzzles that bring in the rules one at a time.
-import ./rules/clues { Clues }
 import ./rules/sketch
-import ./solver/puzzle { Puzzle }
-import ./solver/slides { sliding_columns }
+import ./rules/trunk { Trunk }
 
 pub data Lesson { title: Text, advice: Text, answer: List<Text> }
 
@@ -29,8 +27,4 @@ pub const all: List<Lesson> = [
   },
 ]
 
-// A lesson gets its totals by the same rule as any other puzzle.
-pub fn Lesson.puzzle(self) -> Puzzle {
-  answer = sketch.read(@answer.map(row => row[..]))
-  Puzzle.of(Clues.of(answer, sliding_columns(answer))) else panic("a lesson can't be solved")
-}
+pub fn Lesson.trunk(self) -> Trunk { sketch.read(@answer.map(row => row[..])) }

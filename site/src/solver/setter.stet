@@ -34,6 +34,9 @@ pub fn set(recipe: Recipe, seed: Int) -> Puzzle {
   puzzle
 }
 
+// The page runs this as Wasm, which is several times faster, but can only pass plain data.
+export fn set_shelves(recipe: Recipe, seed: Int) -> List<Shelf> { set(recipe, seed).answer.shelves }
+
 // How much charm a change may lose. Losing a little now and then gets the search out of dead ends.
 fn tolerance(edit rng: Rng) -> Int {
   var loss = 0

@@ -2,33 +2,39 @@
 import ./play/hint { Hint }
 import ./rules/board { Board }
 import ./rules/clues { Clues }
-import ./rules/shelf { Cell, Column }
+import ./rules/shelf { Column }
 import ./solver/bounds { Clash }
 import ./solver/steps { Objection }
 import ./words { cell_name, letter, shelf_name, shelves }
 
 pub fn explain(hint: Hint, board: Board, clues: Clues) -> Text {
-  cell = hint.cell(board)
-  place = cell_name(cell)
+  place = listed(hint.cells(board).sorted_by(cell => cell.row).map(cell_name))
   match hint {
     :too_long(end) => "The {shelf_name(clues, end.shelf)} reaches too far {end.side.name}. Draw it back from {place}."
     :wrong_mark(_) => "{place} is marked as bare, but a shelf belongs there."
     :next(:grow(end, _, clash)) => "The {shelf_name(clues, end.shelf)} has to reach {end.side.name} to {place}. Otherwise {trouble(clash, end.shelf, clues)}."
-    :next(:clear(_, objections)) => "{place} is bare. {reasons(cell, objections, clues)}"
+    :next(:clear(_, objections)) => "{place} is bare. {reasons(objections, clues)}"
+    :full(column, cells) =>
+      "{fullness(column, clues)}, so {place} {if cells.size == 1 { "is" } else { "are" }} bare."
   }
+}
+
+fn listed(names: [Text]) -> Text {
+  last = names.size - 1
+  if last == 0 { names[0] } else { "{names[..last].join(", ")} and {names[last]}" }
 }
 
 fn total_of(clues: Clues, column: Column) -> Size {
   clues.totals[column] else panic("a clash is about a total that isn't shown")
 }
 
-fn reasons(cell: Cell, objections: [Objection], clues: Clues) -> Text {
-  if objections.all(objection => objection.clash == :overfull(cell.column)) {
-    total = total_of(clues, cell.column)
-    has = if total == 0 { "has no shelves" } else { "already has its {shelves(total)}" }
-    return "Column {letter(cell.column)} {has}."
-  }
+fn fullness(column: Column, clues: Clues) -> Text {
+  total = total_of(clues, column)
+  has = if total == 0 { "has no shelves" } else { "already has its {shelves(total)}" }
+  "Column {letter(column)} {has}"
+}
 
+fn reasons(objections: [Objection], clues: Clues) -> Text {
   sentences = objections.map(objection => {
     (shelf, side) = (objection.end.shelf, objection.end.side)
     "If the {shelf_name(clues, shelf)} reached {side.name} to there, {trouble(objection.clash, shelf, clues)}."

@@ -87,7 +87,7 @@ fn draw_fungi(pen: Pen, frame: Frame, picture: Picture) {
     }
   }
 
-  if picture.hinted is some(hinted) { badges.draw_box(pen, frame, hinted.cell, colors.hint) }
+  if picture.hinted is some(hinted) { for cell in hinted.cells { badges.draw_box(pen, frame, cell, colors.hint) } }
   if picture.cursor is some(cell) { badges.draw_box(pen, frame, cell, "white") }
 }
 

@@ -10,8 +10,8 @@ import ./shape { Shape, shapes_of }
 // The shelf that the player is looking at, and what lies beneath it.
 pub data Chosen { shelf: Size, shafts: List<Shaft>, can_stretch: Bool }
 
-// The cell that a hint is about, and the clues that it argues from.
-pub data Hinted { cell: Cell, clashes: List<Clash> }
+// The cells that a hint is about, and the clues that it argues from.
+pub data Hinted { cells: List<Cell>, clashes: List<Clash> }
 
 pub data Picture {
   look: Look,
@@ -33,7 +33,7 @@ pub fn Picture.of(play: Play, shows_cursor: Bool) -> Picture {
     shapes: shapes_of(board.trunk),
     marks: if play.is_solved() { [] } else { board.marks },
     tally: play.tally(),
-    hinted: play.hint.map(hint => Hinted { cell: hint.cell(play.board), clashes: hint.clashes() }),
+    hinted: play.hint.map(hint => Hinted { cells: hint.cells(play.board), clashes: hint.clashes() }),
     roll: F64(play.roll),
     cursor: if shows_cursor { play.cursor } else { none },
     chosen: play.chosen_shelf().map(shelf => Chosen {

@@ -1,13 +1,19 @@
 // Help for a player who's stuck: a mistake to take back, or else the solver's next step.
 import ../rules/board { Board }
 import ../rules/clues { Clues }
-import ../rules/shelf { Cell }
+import ../rules/shelf { Cell, Column }
 import ../rules/trunk { End, Trunk }
 import ../solver/bounds { Clash }
 import ../solver/puzzle { Puzzle }
 import ../solver/steps { Step, next_steps, take_step }
 
-pub type Hint = too_long(End) | wrong_mark(Cell) | next(Step)
+pub type Hint =
+  | too_long(End)
+  | wrong_mark(Cell)
+  | next(Step)
+
+  // A column has its total, so these cells in it are bare. Nobody wants a hint for each.
+  | full(Column, cells: List<Cell>)
 
 pub fn hint_for(board: Board, puzzle: Puzzle) -> Hint? {
   require board.trunk.has_roots_of(puzzle.answer)
@@ -17,10 +23,22 @@ pub fn hint_for(board: Board, puzzle: Puzzle) -> Hint? {
     some(:too_long(end)) => board.trunk.reach(end) > puzzle.answer.reach(end)
     some(:wrong_mark(cell)) => board.marks.has(cell) and puzzle.answer.is_covered(cell)
     some(:next(step)) => board.leads_to(puzzle.answer) and step.is_true_of(puzzle.answer)
+    some(:full(_, cells)) =>
+      board.leads_to(puzzle.answer) and cells.all(cell => not puzzle.answer.is_covered(cell))
     none => board.leads_to(puzzle.answer)
   }
 
-  mistake_in(board, puzzle.answer) else :next(try best_step(board, puzzle.clues))
+  if mistake_in(board, puzzle.answer) is some(mistake) { return mistake }
+  steps = next_steps(board, puzzle.clues)
+  step = try best_of(steps, board, puzzle.clues)
+  column = (crowded_out(step) else return :next(step)).column
+  :full(column, steps.filter_map(crowded_out).filter(cell => cell.column == column))
+}
+
+// The cell that a step clears, if that's just because its own column has no room.
+fn crowded_out(step: Step) -> Cell? {
+  :clear(cell, objections) = step else return none
+  if objections.all(objection => objection.clash == :overfull(cell.column)) { cell } else { none }
 }
 
 fn mistake_in(board: Board, answer: Trunk) -> Hint? {
@@ -33,8 +51,7 @@ fn mistake_in(board: Board, answer: Trunk) -> Hint? {
 }
 
 // A step that stretches a shelf is best, and after that a mark that leads straight to one.
-fn best_step(board: Board, clues: Clues) -> Step? {
-  steps = next_steps(board, clues)
+fn best_of(steps: [Step], board: Board, clues: Clues) -> Step? {
   steps.first_where(step => step is :grow(_, _, _))
     else steps.first_where(step => opens_the_way(step, board, clues))
     else steps.first()
@@ -52,17 +69,19 @@ pub fn Hint.followed(self, board: Board, answer: Trunk) -> Board {
     :too_long(end) => after.stretch(end, answer.reach(end))
     :wrong_mark(cell) => after.set_mark(cell, false)
     :next(step) => take_step(edit after, step)
+    :full(_, cells) => for cell in cells { after.set_mark(cell, true) }
   }
 
   after
 }
 
-// The cell that a hint is about.
-pub fn Hint.cell(self, board: Board) -> Cell {
+// The cells that a hint is about.
+pub fn Hint.cells(self, board: Board) -> List<Cell> {
   match self {
-    :too_long(end) => board.cell_at(end, board.trunk.reach(end))
-    :next(:grow(end, reach, _)) => board.cell_at(end, reach)
-    :wrong_mark(cell) | :next(:clear(cell, _)) => cell
+    :too_long(end) => [board.cell_at(end, board.trunk.reach(end))]
+    :next(:grow(end, reach, _)) => [board.cell_at(end, reach)]
+    :wrong_mark(cell) | :next(:clear(cell, _)) => [cell]
+    :full(_, cells) => cells
   }
 }
 
@@ -71,6 +90,7 @@ pub fn Hint.clashes(self) -> List<Clash> {
   match self {
     :next(:grow(_, _, clash)) => [clash]
     :next(:clear(_, objections)) => objections.map(objection => objection.clash)
+    :full(column, _) => [:overfull(column)]
     :too_long(_) | :wrong_mark(_) => []
   }
 }

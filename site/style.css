@@ -149,7 +149,7 @@ main { grid-area: main; padding: 0 2rem 1rem }
   .message .triumph { font-size: 1.1rem }
 }
 
-@media (max-width: 60rem) {
+@media (max-width: 66rem) {
   .toolbar { gap: 0.2rem }
   .tool { flex: 1; flex-direction: column; gap: 0.1rem; min-width: 0; height: auto; padding: 0.35rem 0; font-size: 0.72rem }
 }

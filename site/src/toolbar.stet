@@ -44,8 +44,8 @@ fn is_possible(chosen: Action, play: Play) -> Bool {
 
 pub view Toolbar() {
   <div class="toolbar">
-    <Tool does={:roll_left}><Icon name={icons.arrow_left_to_line}/></Tool>
-    <Tool does={:roll_right}><Icon name={icons.arrow_right_to_line}/></Tool>
+    <Tool does={:roll_left}><Icon name={icons.chevrons_left}/></Tool>
+    <Tool does={:roll_right}><Icon name={icons.chevrons_right}/></Tool>
     <Tool does={:undo}><Icon name={icons.undo_2}/></Tool>
     <Tool does={:redo}><Icon name={icons.redo_2}/></Tool>
     <Tool does={:start_over}><Icon name={icons.eraser}/></Tool>

@@ -5,6 +5,12 @@ import ./colors { Look }
 
 pub const size = 900.0
 
+data Streaks { count: Int, length: F64, width: F64, strength: F64 }
+
+const patches = Streaks { count: 80, length: 380.0, width: 50.0, strength: 0.05 }
+const creases = Streaks { count: 260, length: 140.0, width: 3.0, strength: 0.08 }
+const furrows = Streaks { count: 260, length: 280.0, width: 11.0, strength: 0.2 }
+
 pub fn texture(look: Look, seed: Int) -> OffscreenCanvas {
   canvas = OffscreenCanvas(900, 900)
   pen = canvas.get_context("2d") else return canvas
@@ -12,46 +18,45 @@ pub fn texture(look: Look, seed: Int) -> OffscreenCanvas {
   pen.fill_style = look.bark
   pen.fill_rect(0, 0, size, size)
   pen.line_cap = :round
-  streaks(pen, edit rng, count: 90, length: 260.0, width: 46.0, strength: 0.05)
-  streaks(pen, edit rng, count: 260, length: 120.0, width: 3.0, strength: 0.07)
+  for streaks in [patches, creases] { draw_streaks(pen, streaks, edit rng) }
   match look.grain {
-    :smooth => dashes(pen, edit rng)
-    :rough => streaks(pen, edit rng, count: 240, length: 230.0, width: 9.0, strength: 0.17)
+    :smooth => draw_dashes(pen, edit rng)
+    :rough => draw_streaks(pen, furrows, edit rng)
   }
 
   canvas
 }
 
-// Wavering lines down the bark, of which most are dark and the rest are light.
-fn streaks(
-  pen: OffscreenCanvasRenderingContext2D,
-  edit rng: Rng,
-  count: Int = 0,
-  length: F64 = 0.0,
-  width: F64 = 0.0,
-  strength: F64 = 0.0,
-) {
-  for _ in 0..count {
-    (x, y) = (rng.float() * size, rng.float() * (size + length) - length)
-    sways = List.filled_by(5, _ => (rng.float() - 0.5) * 16.0)
-    pen.stroke_style = if rng.chance(0.6) {
-      "rgb(8 4 0 / {strength * 1.4})"
-    } else {
-      "rgb(255 240 215 / {strength * 0.5})"
-    }
-
-    pen.line_width = width * (0.4 + rng.float())
-    pen.begin_path()
+// Most streaks are dark, and the rest are light.
+fn draw_streaks(pen: OffscreenCanvasRenderingContext2D, streaks: Streaks, edit rng: Rng) {
+  for _ in 0..streaks.count {
+    (x, y) = (rng.float() * size, rng.float() * (size + streaks.length) - streaks.length)
+    outline = spindle(streaks.length, streaks.width * (0.4 + rng.float()), edit rng)
+    (color, weight) = if rng.chance(0.6) { ("8 4 0", 1.4) } else { ("255 240 215", 0.45) }
+    pen.fill_style = "rgb({color} / {streaks.strength * weight})"
     for shift in [-size, 0.0, size] {
-      pen.move_to(x + shift, y)
-      for i, sway in sways { pen.line_to(x + shift + sway, y + length * F64(i + 1) / 5.0) }
+      pen.begin_path()
+      for (across, down) in outline { pen.line_to(x + shift + across, y + down) }
+      pen.fill()
     }
-
-    pen.stroke()
   }
 }
 
-fn dashes(pen: OffscreenCanvasRenderingContext2D, edit rng: Rng) {
+// A wavering upright shape that tapers to a point at each end.
+fn spindle(length: F64, width: F64, edit rng: Rng) -> List<(F64, F64)> {
+  var left = List<(F64, F64)>(), right = List<(F64, F64)>(), sway = 0.0
+  for step in 0..=10 {
+    share = F64(step) / 10.0
+    half = width * 2.0 * share * (1.0 - share)
+    sway += (rng.float() - 0.5) * 7.0
+    left.push((sway - half, length * share))
+    right.push((sway + half, length * share))
+  }
+
+  left + right.reversed()
+}
+
+fn draw_dashes(pen: OffscreenCanvasRenderingContext2D, edit rng: Rng) {
   for _ in 0..230 {
     (x, y, length) = (rng.float() * size, rng.float() * size, 5.0 + 46.0 * rng.float().powi(3))
     pen.stroke_style = "rgb(14 9 4 / {0.12 + 0.24 * rng.float()})"

@@ -29,7 +29,7 @@ pub fn look_of(wood: Wood) -> Look {
       bands: ["#fbe9c6", "#eeb765", "#d98e3c", "#e8a856", "#a85f28"],
     }
     :birch => Look {
-      bark: "#a9a79a",
+      bark: "#bdbaab",
       grain: :smooth,
       bands: ["#ffd9b0", "#ff9447", "#ee6424", "#fa7e35", "#c2431a"],
     }

@@ -20,7 +20,7 @@ pub fn draw(pen: Pen, frame: Frame, picture: Picture, texture: OffscreenCanvas) 
     frame.unit() * 0.16,
   )
   pen.clip()
-  repeated(pen, frame, picture.roll, () => draw_bark(pen, frame, texture))
+  repeated(pen, frame, picture.roll, () => draw_bark(pen, frame, picture.look, texture))
   if picture.chosen is some(chosen) {
     repeated(pen, frame, picture.roll, () => draw_shafts(pen, frame, picture, chosen))
   }
@@ -44,20 +44,21 @@ fn repeated(pen: Pen, frame: Frame, roll: F64, draw_turn: fn()) {
   }
 }
 
-fn draw_bark(pen: Pen, frame: Frame, texture: OffscreenCanvas) {
+fn draw_bark(pen: Pen, frame: Frame, look: Look, texture: OffscreenCanvas) {
   (left, right) = (frame.x(0.0), frame.x(F64(frame.girth)))
   (top, bottom) = (frame.y(0.0), frame.y(F64(frame.rows)))
-  pen.draw_image(
-    texture,
-    0,
-    0,
-    bark.size,
-    bark.size * 0.7,
-    left,
-    top,
-    right - left + 0.5,
-    bottom - top,
-  )
+  depth = bark.size * min(F64(frame.rows) / F64(frame.girth), 1.0)
+  pen.draw_image(texture, 0, 0, bark.size, depth, left, top, right - left + 0.5, bottom - top)
+
+  // The grain is softened and the columns are striped, so that the eye can follow one down.
+  for column in 0..frame.girth {
+    pen.global_alpha = 0.4
+    pen.fill_style = look.bark
+    pen.fill_rect(frame.x(F64(column)), top, frame.cell_width(), bottom - top)
+    pen.global_alpha = 1
+    pen.fill_style = if column % 2 == 0 { "rgb(255 240 215 / 0.05)" } else { "rgb(10 6 2 / 0.06)" }
+    pen.fill_rect(frame.x(F64(column)), top, frame.cell_width(), bottom - top)
+  }
 
   pen.line_width = 1.5
   pen.stroke_style = "rgb(10 6 2 / 0.5)"
@@ -87,7 +88,10 @@ fn draw_fungi(pen: Pen, frame: Frame, picture: Picture) {
     }
   }
 
-  if picture.hinted is some(hinted) { for cell in hinted.cells { badges.draw_box(pen, frame, cell, colors.hint) } }
+  if picture.hinted is some(hinted) {
+    for cell in hinted.cells { badges.draw_box(pen, frame, cell, colors.hint) }
+  }
+
   if picture.cursor is some(cell) { badges.draw_box(pen, frame, cell, "white") }
 }
 
@@ -113,24 +117,19 @@ fn draw_halo(pen: Pen, frame: Frame, shape: Shape, color: Str) {
   pen.stroke()
 }
 
-// Arrowheads at a shelf's ends show that they can be pulled.
+// Chevrons show that a shelf's ends can be pulled. They lie inside it, since a press outside it
+// would mark the bark.
 fn draw_handles(pen: Pen, frame: Frame, shape: Shape) {
-  (middle, y) = (F64(shape.root.column) + 0.5, frame.y(F64(shape.root.row) + 0.42))
-  size = frame.unit() * 0.11
+  (middle, y) = (F64(shape.root.column) + 0.5, frame.y(F64(shape.root.row) + 0.4))
+  size = frame.cell_width() * 0.07
+  pen.stroke_style = colors.ink
+  pen.line_width = max(size * 0.55, 1.5)
   for (along, direction) in [
-    (middle - shape.left - 0.53, -1.0),
-    (middle + shape.right + 0.53, 1.0),
+    (middle - shape.left - 0.39, -1.0),
+    (middle + shape.right + 0.39, 1.0),
   ] {
-    pen.begin_path()
-    pen.line_to(frame.x(along), y - size)
-    pen.line_to(frame.x(along) + size * direction * 1.2, y)
-    pen.line_to(frame.x(along), y + size)
-    pen.close_path()
-    pen.fill_style = "white"
-    pen.fill()
-    pen.stroke_style = colors.ink
-    pen.line_width = 1
-    pen.stroke()
+    x = frame.x(along)
+    for rise in [-size, size] { line(pen, (x, y), (x - size * direction, y + rise * 1.2)) }
   }
 }
 

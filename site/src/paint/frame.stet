@@ -24,7 +24,7 @@ pub fn Frame.cell_width(self) -> F64 { @width / cells_across(@girth) }
 pub fn Frame.cell_height(self) -> F64 { @height / cells_down(@rows) }
 
 // The size that round things are measured by.
-pub fn Frame.unit(self) -> F64 { min(@cell_width() * 1.15, @cell_height()) }
+pub fn Frame.unit(self) -> F64 { min(@cell_width() * 1.3, @cell_height()) }
 
 pub fn Frame.x(self, column: F64) -> F64 { (gutter + overlap + column) * @cell_width() }
 

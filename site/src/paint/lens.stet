@@ -28,7 +28,7 @@ pub fn Lens.level(self, row: F64) -> F64 {
   @height * 0.43 + (row - F64(@rows) / 2.0) * @row_height()
 }
 
-pub fn Lens.ground(self) -> F64 { @height * 0.91 }
+pub fn Lens.ground(self) -> F64 { min(@height * 0.91, @height - @radius() * 0.5) }
 
 // The angle of a place along the grid, which is 0 when it faces us.
 pub fn Lens.angle(self, along: F64) -> F64 { (along / F64(@girth) - @facing) * tau }

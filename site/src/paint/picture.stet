@@ -33,7 +33,10 @@ pub fn Picture.of(play: Play, shows_cursor: Bool) -> Picture {
     shapes: shapes_of(board.trunk),
     marks: if play.is_solved() { [] } else { board.marks },
     tally: play.tally(),
-    hinted: play.hint.map(hint => Hinted { cells: hint.cells(play.board), clashes: hint.clashes() }),
+    hinted: play.hint.map(hint => Hinted {
+      cells: hint.cells(play.board),
+      clashes: hint.clashes(),
+    }),
     roll: F64(play.roll),
     cursor: if shows_cursor { play.cursor } else { none },
     chosen: play.chosen_shelf().map(shelf => Chosen {

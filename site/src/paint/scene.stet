@@ -82,14 +82,11 @@ fn draw_letters(pen: Pen, lens: Lens) {
     pen.save()
     pen.translate(x, y)
     pen.scale(angle.cos(), 1)
-    write(
-      pen,
-      words.letter(column),
-      0.0,
-      0.0,
-      lens.radius() * 0.15,
-      "rgb(255 248 230 / {0.7 * angle.cos()})",
-    )
+    pen.global_alpha = 0.85 * angle.cos()
+    for (drop, color) in [(1.0, colors.ink), (0.0, colors.cream)] {
+      write(pen, words.letter(column), drop, drop, lens.radius() * 0.15, color)
+    }
+
     pen.restore()
   }
 }

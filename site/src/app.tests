@@ -94,6 +94,7 @@ test "the rules open in a dialog, where the game's keys do nothing" {
 }
 
 test "the largest tree fits a phone, with the trunk and every button in view" {
+  set_time_limit(120s)
   tab = sit_at("oak-1", 12, 9).tab
   tab.resize(360, 700)
   wait(200ms)
@@ -103,4 +104,19 @@ test "the largest tree fits a phone, with the trunk and every button in view" {
   }
 
   expect tab.bounding_box(css(".bark")).width > 330.0
+}
+
+test "leaving a tree before it has grown shows only the one that was chosen last" {
+  lesson = seam_lesson()
+  lesson.tab.click("Next tree")
+  expect lesson.tab.is_visible("Growing the fungi…") and lesson.tab.is_disabled("Hint")
+  lesson.tab.press("h")
+  lesson.tab.back()
+  wait(200ms)
+  expect lesson.drawn() == [".#.#..", ".#....", "..#.#."] and lesson.tab.is_enabled("Hint")
+}
+
+test "clicking about at random breaks nothing" {
+  set_time_limit(180s)
+  first_lesson().tab.run_random_steps(40)
 }

@@ -89,6 +89,7 @@ pub view Bark(play: Play) {
     on.pointermove={follow(event)}
     on.pointerup={release(event)}
     on.pointercancel={release(event, is_canceled: true)}
+    on.lostpointercapture={release(event, is_canceled: true)}
     on.pointerleave={if not event.touch { game.make((edit it) => it.look_away()) }}
     on.mount={await keep_painted(element)}
   ></canvas>

@@ -119,3 +119,20 @@ test "a shelf that's pulled against its neighbor stops, and the page says why" {
   expect lesson.drawn() == [".###.#", ".#.#.#"]
   expect lesson.message().starts_with("There's no more room.")
 }
+
+test "a drag is dropped if the browser takes the pointer away without a word" {
+  lesson = first_lesson()
+  lesson.point_at("B1")
+  lesson.tab.pointer_down()
+  lesson.point_at("D1")
+  lesson.tab.fire_event(bark, "lostpointercapture")
+  lesson.tab.pointer_up()
+  expect lesson.drawn() == buds
+}
+
+test "only the main button marks the bark" {
+  lesson = first_lesson()
+  lesson.point_at("C2")
+  lesson.tab.right_click(bark)
+  expect lesson.drawn() == buds
+}

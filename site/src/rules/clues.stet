@@ -14,6 +14,8 @@ pub data Clues {
 
 // The clues that describe a trunk, with totals for just the columns that are `shown`.
 pub fn Clues.of(trunk: Trunk, shown: [Column]) -> Clues {
+  claim result.is_solved_by(trunk)
+
   Clues {
     buds: trunk.buds(),
     numbers: trunk.shelves.map(shelf => trunk.sheltered_count(shelf)),

@@ -72,3 +72,17 @@ test "a shelf can't be added where it would touch" {
   expect trunk.add(Shelf { root: Cell { row: 0, column: 3 } })
   expect trunk.add(Shelf { root: Cell { row: 1, column: 2 } })
 }
+
+test "turning the trunk changes no number, so the seam is nowhere special" (sprouts: List<Sprout>) {
+  trunk = trunk_from(sprouts)
+  turn = each(1, 3, 6)
+  var turned = Trunk(trunk.height, trunk.girth)
+  for shelf in trunk.shelves {
+    root = Cell { ..shelf.root, column: (shelf.root.column + turn) % trunk.girth }
+    expect turned.add(Shelf { ..shelf, root })
+  }
+
+  for i, shelf in trunk.shelves {
+    expect turned.sheltered_count(turned.shelves[i]) == trunk.sheltered_count(shelf)
+  }
+}

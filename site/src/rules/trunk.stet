@@ -75,13 +75,6 @@ pub fn Trunk.room(self, end: End) -> Reach {
   var room = @girth - 2 - shelf.reach(end.side.opposite())
   for i, other in @shelves {
     invariant @reach(end) <= room <= @girth - 2 - shelf.reach(end.side.opposite())
-    invariant every j in 0..i {
-      j == end.shelf or shelf.with_reach(end.side, room).is_clear_of(@shelves[j], @girth)
-    }
-
-    invariant every grown: Trunk {
-      if @is_within(grown) { grown.reach(end) <= room }
-    }
 
     if i != end.shelf and other.root.row == shelf.root.row {
       room = min(room, shelf.room_before(other, end.side, @girth))

@@ -47,18 +47,7 @@ fn between(spans: [Span], top: Int, bottom: Int) -> (Columns, Columns) {
   }
 
   var sure: Columns = 0, possible: Columns = 0
-  for i, span in spans {
-    invariant every column in 0..max_girth {
-      has(sure, column)
-        == any j in 0..i { top < spans[j].row < bottom and has(spans[j].sure, column) }
-    }
-
-    invariant every column in 0..max_girth {
-      has(possible, column) == any j in 0..i {
-        top < spans[j].row < bottom and has(spans[j].possible, column)
-      }
-    }
-
+  for span in spans {
     if top < span.row < bottom {
       sure = either(sure, span.sure)
       possible = either(possible, span.possible)
@@ -101,6 +90,13 @@ fn possible_shelter(spans: [Span], upper: Size, lower: Size) -> Columns {
   without(shared, in_the_way)
 }
 
+// How many of a trunk's first shelves are sheltered by `upper`.
+spec fn sheltered_among(trunk: Trunk, first: Int, upper: Int) -> Int {
+  require 0 <= first <= trunk.shelves.size and 0 <= upper < trunk.shelves.size
+
+  trunk.shelves[..first].count(lower => trunk.shelters(trunk.shelves[upper], lower))
+}
+
 pub fn most_sheltered(spans: [Span], upper: Size) -> Size {
   require upper < spans.size
   claim every trunk: Trunk {
@@ -109,11 +105,8 @@ pub fn most_sheltered(spans: [Span], upper: Size) -> Size {
 
   var count = 0
   for lower in 0..spans.size {
-    invariant 0 <= count <= lower
     invariant every trunk: Trunk {
-      if all_allow(spans, trunk) {
-        trunk.shelves[..lower].count(other => trunk.shelters(trunk.shelves[upper], other)) <= count
-      }
+      if all_allow(spans, trunk) { sheltered_among(trunk, lower, upper) <= count }
     }
 
     if not is_empty(possible_shelter(spans, upper, lower)) { count += 1 }
@@ -139,19 +132,17 @@ fn fewest_sheltered(spans: [Span], upper: Size) -> Int {
     }
 
     invariant every trunk: Trunk {
-      if all_allow(spans, trunk) {
-        count <= trunk.shelves[..lower].count(other => trunk.shelters(trunk.shelves[upper], other))
-      }
+      if all_allow(spans, trunk) { count <= sheltered_among(trunk, lower, upper) }
     }
 
+    // A shelf that's sheltered in an unexplained column hasn't been counted.
     invariant every trunk: Trunk {
       every column in 0..max_girth {
         every i in 0..lower {
           if all_allow(spans, trunk)
               and has(unexplained, column)
               and trunk.shelters_in(trunk.shelves[upper], trunk.shelves[i], column) {
-            count
-              < trunk.shelves[..lower].count(other => trunk.shelters(trunk.shelves[upper], other))
+            count < sheltered_among(trunk, lower, upper)
           }
         }
       }
@@ -163,6 +154,7 @@ fn fewest_sheltered(spans: [Span], upper: Size) -> Int {
     }
   }
 
+  // Something hangs beneath each unexplained column, so there is such a shelf.
   prove every trunk: Trunk {
     every column in 0..max_girth {
       every lower in 0..spans.size {
@@ -203,7 +195,6 @@ fn total_range(spans: [Span], column: Column) -> (Size, Size) {
 
   var fewest = 0, most = 0
   for i, span in spans {
-    invariant 0 <= fewest <= i and 0 <= most <= i
     invariant every trunk: Trunk {
       if all_allow(spans, trunk) {
         fewest <= trunk.shelves[..i].count(shelf => shelf.covers(column, trunk.girth)) <= most

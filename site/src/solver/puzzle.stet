@@ -28,13 +28,7 @@ pub fn Puzzle.of(clues: Clues) -> Puzzle? {
 
     steps = next_steps(board, clues)
     if steps.is_empty() { return none }
-    for step in steps {
-      invariant every trunk: Trunk {
-        if clues.is_solved_by(trunk) { board.leads_to(trunk) }
-      }
-
-      take_step(edit board, step)
-    }
+    for step in steps { take_step(edit board, step) }
 
     depth += 1
   }

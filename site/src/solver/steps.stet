@@ -97,8 +97,6 @@ fn Outlook.growth(self, clues: Clues, end: End) -> Step? {
 
   var found: Step? = none
   for reach in @reach(end)..@furthest(end) {
-    invariant if found is some(step) { is_sound(step, @board, clues) }
-
     clash = @if_stopping(clues, end, reach) else break
     found = :grow(end, reach + 1, clash)
   }
@@ -155,8 +153,6 @@ pub fn next_steps(board: Board, clues: Clues) -> List<Step> {
   outlook = Outlook.of(board)
   var steps = List<Step>()
   for end in board.trunk.ends() {
-    invariant every step in steps { is_sound(step, board, clues) }
-
     if outlook.growth(clues, end) is some(step) { steps.push(step) }
     cell = outlook.first_forbidden(clues, end) else continue
     if outlook.clearing(clues, cell) is some(step) { steps.push_unique(step) }

@@ -7,6 +7,7 @@ import ./forest { Tree, Wood }
 import ./game
 import ./help { Help }
 import ./hint_words
+import ./play/play { Play }
 import ./toolbar { Toolbar }
 import ./trunk_view { TurningTrunk }
 import ./words
@@ -83,23 +84,25 @@ view Step(to: Tree?, label: Str, children: view()) {
   </button>
 }
 
+// There's always the one status line, so that a screen reader hears each change to it.
 view Message() {
   <div class="message">
-    if game.is_solved {
-      <p role="status" class="triumph">"Every shelf has found its width."</p>
-      if game.tree.next() is some(next) {
-        <button class="primary" on.click={game.open(next)}>
-          "On to the next" <Icon name={icons.arrow_right}/>
-        </button>
-      }
-    } else if game.current is some(play) {
-      <p role="status" class.hint={play.hint is not none}>
-        if play.hint is some(hint) {
-          {hint_words.explain(hint, play.board, play.puzzle.clues)}
-        } else {
-          {words.commentary(play) else words.reminder}
-        }
-      </p>
+    <p role="status" class.triumph={game.is_solved} class.hint={game.current?.hint is not none}>
+      if game.current is some(play) { {message_for(play)} }
+    </p>
+    if game.is_solved and game.tree.next() is some(next) {
+      <button class="primary" on.click={game.open(next)}>
+        "On to the next" <Icon name={icons.arrow_right}/>
+      </button>
     }
   </div>
+}
+
+fn message_for(play: Play) -> Text {
+  if play.is_solved() { return "Every shelf has found its width." }
+  if play.hint is some(hint) {
+    return hint_words.explain(hint, play.board, play.puzzle.clues)
+  }
+
+  words.commentary(play) else "Drag a shelf to stretch it. Tap the bark to mark it as bare."
 }

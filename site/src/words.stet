@@ -4,8 +4,6 @@ import ./play/tally { Count, Tally }
 import ./rules/clues { Clues }
 import ./rules/shelf { Cell, Column }
 
-pub const reminder = "Drag a shelf to stretch it. Tap the bark to mark it as bare."
-
 pub fn letter(column: Column) -> Text { "{Char(u8('A' + column))}" }
 
 pub fn cell_name(cell: Cell) -> Text { "{letter(cell.column)}{cell.row + 1}" }

@@ -20,7 +20,9 @@ test "an address names a tree, and a newcomer whose address names none gets the 
 test "a solved lesson is counted, and leads on to the next" {
   lesson = first_lesson()
   expect lesson.tab.is_disabled("Previous tree")
-  lesson.drag("B1", 2)
+  lesson.drag("B1", 1)
+  expect lesson.tab.count(css("h2 .badge")) == 0
+  lesson.drag("C1", 1)
   expect lesson.tab.texts(css("h2 .badge")) == ["Solved"]
   expect lesson.tab.texts(css("[role=tab] small"))[..2] == ["Start here · 1 solved", "Easy"]
   lesson.tab.click("On to the next")

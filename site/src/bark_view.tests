@@ -1,5 +1,5 @@
 import test_tabs { TestColor, css, wait }
-import ./helpers { bark, first_lesson, seam_lesson, totals_lesson }
+import ./helpers { Sitting, bark, first_lesson, seam_lesson, totals_lesson }
 
 with test_tabs
 
@@ -135,4 +135,25 @@ test "only the main button marks the bark" {
   lesson.point_at("C2")
   lesson.tab.right_click(bark)
   expect lesson.drawn() == buds
+}
+
+// Where two lines through a clue cross its white figure.
+fn strokes(lesson: Sitting, cell: Str) -> List<Bool> {
+  wait(500ms)
+  [0.39, 0.45].flat_map(
+    down => List.filled_by(
+      9,
+      i => lesson.color(cell, across: 0.38 + 0.03 * F64(i), down: down).b > 200,
+    )
+  )
+}
+
+test "a clue shows the number that's wanted, and not the count so far" {
+  lesson = first_lesson()
+  (zero, one) = (strokes(lesson, "B2"), strokes(lesson, "F1"))
+  expect zero != one
+
+  // This makes the 1 at F1 shelter two shelves.
+  lesson.drag("F1", -2)
+  expect strokes(lesson, "F1") == one and lesson.color("F1", across: 0.32) == red
 }

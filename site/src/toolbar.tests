@@ -68,13 +68,15 @@ test "a puzzle can be solved by the keys alone" {
   expect lesson.is_solved()
 }
 
-test "a hint gives its reason and boxes its cell, and only then can make its move" {
+test "a hint gives its reason and shows where it looks, and only then can make its move" {
   lesson = first_lesson()
   lesson.tab.click("Hint")
   expect lesson.message()
     == "The 2 at B1 has to reach right to D1. Otherwise it couldn't shelter 2 shelves."
   expect lesson.drawn() == [".#...#", ".#.#.#"]
   expect ["C1", "D1"].map(cell => lesson.color(cell, down: 0.02).b > 200) == [false, true]
+  expect ["B1", "F1"].map(cell => lesson.color(cell, across: 0.86, down: 0.45).b > 220)
+    == [true, false]
   lesson.tab.click("Do it")
   expect lesson.is_solved() and lesson.tab.is_disabled("Hint")
 }

@@ -20,6 +20,13 @@ test "the trunk turns to the shelf that's being stretched, and shows it grow" {
   wait(2s)
   expect rows_facing_us(lesson) == [true, true]
 
+  // The top row's other shelf is two columns to the left, and peeps round that side alone.
+  box = lesson.tab.bounding_box(trunk)
+  peeps = [-135.0, 135.0].map(
+    x => lesson.tab.color_at(trunk, box.width / 2.0 + x, box.height * 0.355 - 20.0).a > 0
+  )
+  expect peeps == [true, false]
+
   // The middle of the shelf is now in column C, which is bare in the second row.
   lesson.point_at("D1")
   wait(2s)
@@ -48,6 +55,14 @@ test "it turns by itself, but for someone who wants less motion it only turns wh
   lesson.tab.pointer_up()
   wait(200ms)
   expect bark_colors(lesson) != stopped
+}
+
+test "night falls on the trunk when its puzzle is solved" {
+  lesson = first_lesson()
+  by_day = bark_colors(lesson).sum()
+  lesson.drag("B1", 2)
+  wait(3s)
+  expect bark_colors(lesson).sum() < by_day * 2 / 3
 }
 
 test "a tree that the setter grew can be played to the end" {

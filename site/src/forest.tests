@@ -25,3 +25,13 @@ test "an id that names no tree is refused" {
   expect Tree.parse(each("", "oak", "oak-", "oak-0", "oak--1", "oak-10000", "hazel-5", "elm-1"))
     is none
 }
+
+// People's links and saved boards name a puzzle by its tree, so a change here would spoil them.
+test "each wood's first tree is the one that it has always been" {
+  set_time_limit(120s)
+  top_rows = [Wood.birch, Wood.beech, Wood.pine, Wood.oak].map(
+    wood => sketch_of(puzzle_on(Tree { wood, number: 1 }).answer)[..2].join(" ")
+  )
+  expect top_rows
+    == [".=o=.o ...==o", "==.=o.o= =...o===", ".o===.o.o= ..o=.==o==", "=.====o.=o== o.=o=.==o.=="]
+}

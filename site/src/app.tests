@@ -1,5 +1,8 @@
 import test_tabs { css, open_tab, role, wait }
 import ./helpers { first_lesson, seam_lesson, sit_at }
+import ./pins { Pin }
+import ./rules/shelf { Cell }
+import ./rules/sketch
 
 with test_tabs
 
@@ -15,6 +18,40 @@ test "an address names a tree, and a newcomer whose address names none gets the 
   expect open_tab("/?tree=birch-0").texts(css("h2")) == ["Birch no. 7"]
   newcomer = open_tab("/?tree=birch-0", browser: "other")
   expect newcomer.texts(css("h2")) == ["Lesson 1: Stretch a shelf"]
+}
+
+// What the page first saved for a solved tree: each shelf's left and right reach, in the pin's
+// order.
+fn saved_answer(pin: Pin) -> Text {
+  shelves = sketch.read(pin.answer.map(row => row[..])).shelves
+  reaches = pin.numbers.words().list().map(name => {
+    root = Cell { row: name[2] - '1', column: name[1] - 'A' }
+    shelf = shelves.first_where(it => it.root == root) else panic("{name} isn't a root")
+    "{shelf.left},{shelf.right}"
+  })
+
+  `{"boards":{"` + pin.id + `":{"reaches":[` + reaches.join(",") + `],"marks":[]}}}`
+}
+
+// The page runs the setter as Wasm, and the rest as JavaScript, which no other pin's test does.
+test "a link opens the clues that it always has, and a board that was saved for it still fits" {
+  set_time_limit(120s)
+  pin = pins.all[each(0..pins.all.size)]
+  sitting = sit_at(pin.id, pin.totals.size, pin.answer.size)
+  var numbers = List<Text>(), totals = List.filled(pin.totals.size, Text("."))
+  for line in sitting.tab.texts(css(".table li")) {
+    match line.words().list() {
+      ["The", number, "at", root, ..] => numbers.push("{number}{root}")
+      ["Column", letter, "needs", total, ..] => totals[letter[0] - 'A'] = total
+      else => panic("it isn't a clue: {line}")
+    }
+  }
+
+  expect numbers.sorted() == pin.numbers.words().list().map(name => Text(name)).sorted()
+  expect totals.join("") == pin.totals and not sitting.is_solved()
+
+  sitting.tab.store(:local, "shelves", saved_answer(pin))
+  expect sitting.is_solved()
 }
 
 test "a solved lesson is counted, and leads on to the next" {

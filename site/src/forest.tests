@@ -1,3 +1,5 @@
+import crc
+import ./pins { Pin }
 import ./rules/helpers { sketch_of }
 
 test "each lesson is a puzzle with the answer that was drawn for it" {
@@ -26,12 +28,32 @@ test "an id that names no tree is refused" {
     is none
 }
 
-// People's links and saved boards name a puzzle by its tree, so a change here would spoil them.
-test "each wood's first tree is the one that it has always been" {
+test "the lessons, and each wood's first tree, are the puzzles that they have always been" {
   set_time_limit(120s)
-  top_rows = [Wood.birch, Wood.beech, Wood.pine, Wood.oak].map(
-    wood => sketch_of(puzzle_on(Tree { wood, number: 1 }).answer)[..2].join(" ")
+  pin = pins.all[each(0..pins.all.size)]
+  expect Pin.of(pin.id, puzzle_on(Tree.parse(pin.id) else panic("it isn't a tree"))) == pin
+}
+
+// A checksum of all that a pin would hold, for the first `count` trees of a wood and its last.
+fn checksum(wood: Wood, count: Int) -> u32 {
+  var sum: u32 = 0
+  for number in List.filled_by(count, i => i + 1) + [9999] {
+    tree = Tree { wood, number }
+    pin = Pin.of(tree.id(), puzzle_on(tree))
+    sum = crc.crc32(sum, "{pin.answer.join("/")} {pin.numbers} {pin.totals};")
+  }
+
+  sum
+}
+
+// A small change to the setter may leave most trees alone, so one of each wood isn't enough.
+test "so are many more trees" {
+  set_time_limit(120s)
+  (wood, count, sum) = each(
+    (Wood.birch, 100, 69499226),
+    (Wood.beech, 20, 581545852),
+    (Wood.pine, 8, 912623128),
+    (Wood.oak, 4, 80693802),
   )
-  expect top_rows
-    == [".=o=.o ...==o", "==.=o.o= =...o===", ".o===.o.o= ..o=.==o==", "=.====o.=o== o.=o=.==o.=="]
+  expect checksum(wood, count) == sum
 }

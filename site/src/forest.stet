@@ -1,6 +1,5 @@
 // All of the page's puzzles. Each is a tree, which is named by its wood and a number.
 import ./lessons { Lesson }
-import ./rules/clues { Clues }
 import ./rules/trunk { Trunk }
 import ./solver/puzzle { Puzzle }
 import ./solver/setter { Recipe }
@@ -69,5 +68,5 @@ fn answer_on(tree: Tree) -> Trunk {
 
 pub fn puzzle_on(tree: Tree) -> Puzzle {
   answer = answer_on(tree)
-  Puzzle.of(Clues.of(answer, sliding_columns(answer))) else panic("a tree can't be solved")
+  Puzzle.of(answer, sliding_columns(answer)) else panic("a tree can't be solved")
 }

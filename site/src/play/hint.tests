@@ -33,7 +33,7 @@ const answers = [[".=o=.o", "...==o", "..=o==", ".=o=.o"], ["o..===", "o.=o.=", 
 
 test "hints lead out of any mess" (is_first: Bool, blunders: List<Blunder>) {
   answer = sketch.read(answers[Int(is_first)])
-  puzzle = Puzzle.of(Clues.of(answer, sliding_columns(answer))) else panic("it isn't a puzzle")
+  puzzle = Puzzle.of(answer, sliding_columns(answer)) else panic("it isn't a puzzle")
   var board = Board(puzzle.clues.buds)
   ends = board.trunk.ends()
   for blunder in blunders {

@@ -96,6 +96,14 @@ pub fn Trunk.stretch(edit self, end: End, reach: Int) {
   @shelves[end.shelf] = @shelves[end.shelf].with_reach(end.side, allowed)
 }
 
+// The trunk that `stretch` would leave, for a proof to point to.
+pub spec fn Trunk.stretched(self, end: End, reach: Reach) -> Trunk {
+  require end.shelf < @shelves.size and reach <= @room(end)
+
+  moved = @shelves[end.shelf].with_reach(end.side, reach)
+  Trunk { ..self, shelves: @shelves.with_item_at(end.shelf, moved) }
+}
+
 pub fn Trunk.shelf_at(self, cell: Cell) -> Size? {
   @shelves.find_where(shelf => shelf.is_at(cell, @girth))
 }

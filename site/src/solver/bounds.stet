@@ -26,6 +26,11 @@ pub spec fn all_allow(spans: [Span], trunk: Trunk) -> Bool {
     and every i in 0..spans.size { allows(spans[i], trunk.shelves[i], trunk.girth) }
 }
 
+// Whether these spans leave nothing open, and are this trunk.
+pub spec fn are_exactly(spans: [Span], trunk: Trunk) -> Bool {
+  all_allow(spans, trunk) and every span in spans { span.sure == span.possible }
+}
+
 // The span of a shelf that's known to lie between `least` and `most`.
 pub fn Span.of(least: Shelf, most: Shelf, girth: Girth) -> Span {
   claim every shelf: Shelf {
@@ -84,6 +89,14 @@ fn possible_shelter(spans: [Span], upper: Size, lower: Size) -> Columns {
     }
   }
 
+  claim every trunk: Trunk {
+    every column in 0..max_girth {
+      if are_exactly(spans, trunk) and has(result, column) {
+        trunk.shelters_in(trunk.shelves[upper], trunk.shelves[lower], column)
+      }
+    }
+  }
+
   shared = both(spans[upper].possible, spans[lower].possible)
   if spans[upper].row >= spans[lower].row or is_empty(shared) { return 0 }
   (in_the_way, _) = between(spans, spans[upper].row, spans[lower].row)
@@ -103,8 +116,16 @@ pub fn most_sheltered(spans: [Span], upper: Size) -> Size {
     if all_allow(spans, trunk) { trunk.sheltered_count(trunk.shelves[upper]) <= result }
   }
 
+  claim every trunk: Trunk {
+    if are_exactly(spans, trunk) { trunk.sheltered_count(trunk.shelves[upper]) == result }
+  }
+
   var count = 0
   for lower in 0..spans.size {
+    invariant every trunk: Trunk {
+      if are_exactly(spans, trunk) { sheltered_among(trunk, lower, upper) == count }
+    }
+
     invariant every trunk: Trunk {
       if all_allow(spans, trunk) { sheltered_among(trunk, lower, upper) <= count }
     }

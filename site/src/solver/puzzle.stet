@@ -1,6 +1,7 @@
 // Clues that have exactly one solution.
 import ../rules/board { Board }
-import ../rules/clues { Clues }
+import ../rules/clues { Clues, is_unnoticed_slide, needs_total, slide_changes_one_total }
+import ../rules/shelf { Column }
 import ../rules/trunk { End, Trunk }
 import ./steps { next_steps, take_step }
 
@@ -16,9 +17,30 @@ pub type Puzzle {
     if @clues.is_solved_by(trunk) { trunk == @answer }
   }
 
-// This is none unless the solver's steps, with no guessing, settle every end.
-pub fn Puzzle.of(clues: Clues) -> Puzzle? {
-  claim if result is some(puzzle) { puzzle.clues == clues }
+  // The clues give away no part of any shelf but its root.
+  claim every bud in @clues.buds.shelves { bud.width() == 1 }
+
+  // A total is shown wherever an end could otherwise slide, and nowhere else.
+  claim every column, total in @clues.totals { (total is not none) == needs_total(@answer, column) }
+
+// This is none unless the solver can find `answer` from its numbers and the totals that are shown.
+pub fn Puzzle.of(answer: Trunk, shown: [Column]) -> Puzzle? {
+  proved require every column in shown { needs_total(answer, column) }
+  claim if result is some(puzzle) { puzzle.answer == answer }
+
+  clues = Clues.of(answer, shown)
+  (_, depth) = try solve(clues)
+  Puzzle { clues, answer, depth }
+}
+
+// The one solution, and how many rounds of steps it took. This is none unless the solver's steps,
+// with no guessing, settle every end.
+fn solve(clues: Clues) -> (Trunk, Int)? {
+  claim if result is some((answer, _)) {
+    clues.is_solved_by(answer) and every trunk: Trunk {
+      if clues.is_solved_by(trunk) { trunk == answer }
+    }
+  }
 
   var board = Board(clues.buds), depth = 0
   while not board.is_settled() {
@@ -34,7 +56,7 @@ pub fn Puzzle.of(clues: Clues) -> Puzzle? {
   }
 
   if not clues.is_solved_by(board.trunk) { return none }
-  Puzzle { clues, answer: board.trunk, depth }
+  (board.trunk, depth)
 }
 
 // The setter's promise: moving an end of the answer, by any distance, always changes some clue.
@@ -42,4 +64,27 @@ pub proof fn no_end_can_slide(puzzle: Puzzle, slid: Trunk, end: End) {
   require puzzle.answer.has_roots_of(slid) and end.shelf < slid.shelves.size
   require slid.reach(end) != puzzle.answer.reach(end)
   claim not puzzle.clues.is_solved_by(slid)
+}
+
+// No total gives more away than it has to: with any one of them hidden, there's a second solution.
+pub proof fn no_total_is_spare(puzzle: Puzzle, column: Column) {
+  require column < puzzle.clues.totals.size and puzzle.clues.totals[column] is not none
+
+  spec fewer = Clues { ..puzzle.clues, totals: puzzle.clues.totals.with_item_at(column, none) }
+  claim any other: Trunk { other != puzzle.answer and fewer.is_solved_by(other) }
+
+  prove every slid: Trunk {
+    every end: End {
+      if slid.total(column) != puzzle.answer.total(column)
+          and is_unnoticed_slide(puzzle.answer, end, slid) {
+        slid != puzzle.answer and fewer.is_solved_by(slid)
+      }
+    }
+  } by {
+    slide_changes_one_total(puzzle.answer, end, slid)
+    prove fewer.buds.is_within(slid)
+    prove every other in 0..slid.girth {
+      other == column or slid.total(other) == puzzle.answer.total(other)
+    }
+  }
 }

@@ -23,25 +23,25 @@ fn solutions(clues: Clues, trunk: Trunk, index: Size = 0) -> List<Trunk> {
 
 test "clues that settle every end make a puzzle" {
   answer = [".o.o==", "..o===", "o.o.==", "...==o"]
-  puzzle = Puzzle.of(Clues.of(sketch.read(answer), [0, 1, 2, 3, 4, 5])) else panic("unsolved")
-  expect puzzle.answer == sketch.read(answer)
+  (found, _) = solve(Clues.of(sketch.read(answer), [0, 1, 2, 3, 4, 5])) else panic("unsolved")
+  expect found == sketch.read(answer)
 }
 
 test "clues that leave an end free to slide don't" {
-  expect Puzzle.of(Clues.of(sketch.read(["o=...", ".o..."]), [0, 1])) is none
+  expect solve(Clues.of(sketch.read(["o=...", ".o..."]), [0, 1])) is none
 }
 
 test "nor do clues that have no solution" {
   clues = Clues.of(sketch.read(["o.o."]), [])
-  expect Puzzle.of(clues) is not none
-  expect Puzzle.of(Clues { ..clues, numbers: [1, 0] }) is none
+  expect solve(clues) is not none
+  expect solve(Clues { ..clues, numbers: [1, 0] }) is none
 }
 
 test "a puzzle's answer is the only one that a full search finds" (sprouts: List<Sprout>) {
   trunk = trunk_from(sprouts.first_items(6), height: 3, girth: 5)
   clues = Clues.of(trunk, [0, 1, 2, 4])
-  if Puzzle.of(clues) is some(puzzle) {
-    expect puzzle.answer == trunk
+  if solve(clues) is some((found, _)) {
+    expect found == trunk
     expect solutions(clues, clues.buds) == [trunk]
   }
 }

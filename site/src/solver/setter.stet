@@ -1,7 +1,6 @@
 // Sets puzzles. It starts from a bare trunk, and makes small changes at random. A change is kept
 // only if the result is still a puzzle, so there's always one to return when the tries run out.
 import random { Rng }
-import ../rules/clues { Clues }
 import ../rules/shelf { Cell, Girth, Shelf, Side, column_at }
 import ../rules/trunk { End, Height, Trunk }
 import ./puzzle { Puzzle }
@@ -19,8 +18,8 @@ const extra_total_charm = 5
 // The same recipe and seed always give the same puzzle.
 pub fn set(recipe: Recipe, seed: Int) -> Puzzle {
   var rng = random.new(seed), charm = 0
-  var puzzle = Puzzle.of(Clues.of(Trunk(recipe.height, recipe.girth), []))
-    else panic("a bare trunk is always solved")
+  var puzzle =
+    Puzzle.of(Trunk(recipe.height, recipe.girth), []) else panic("a bare trunk is always solved")
 
   for _ in 0..recipe.shelves * tries_per_shelf {
     draft = varied(puzzle.answer, recipe, edit rng)
@@ -54,7 +53,7 @@ fn appraise(trunk: Trunk, recipe: Recipe, needed: Int) -> (Puzzle, Int)? {
   charm -= extra_total_charm * max(0, shown.size - recipe.totals)
   if charm < needed { return none }
 
-  puzzle = try Puzzle.of(Clues.of(trunk, shown))
+  puzzle = try Puzzle.of(trunk, shown)
   charm -= depth_charm * max(0, recipe.depth - puzzle.depth)
   if charm < needed { none } else { (puzzle, charm) }
 }

@@ -1,5 +1,5 @@
 import test_tabs { TestColor, css, wait }
-import ./helpers { Sitting, bark, first_lesson, seam_lesson, totals_lesson }
+import ./helpers { Sitting, bark, first_lesson, seam_lesson, sit_at, totals_lesson }
 
 with test_tabs
 
@@ -80,6 +80,30 @@ test "each clue is cream while it's short, green when it's met, and red when it'
   wait(1s)
   expect ["D1", "C2", "F2"].map(cell => lesson.color(cell, across: 0.32)) == [cream, cream, red]
   expect ["A4", "C4"].map(cell => lesson.color(cell, across: 0.32)) == [green, red]
+}
+
+test "a clue that's over is spiky too, for someone who can't tell red from green" {
+  lesson = totals_lesson()
+  lesson.drag("B3", 1)
+  lesson.drag("E3", 1)
+  wait(1s)
+
+  // These points are just outside a plain number and a plain tag, where a spike has its tip.
+  numbers = ["F2", "C2"].map(cell => lesson.color(cell, across: 0.76, down: 0.45))
+  totals = ["C4", "A4"].map(cell => lesson.color(cell, across: 0.79, down: 0.45))
+  expect numbers[0] == red and numbers[1] != cream
+  expect totals[0] == red and totals[1] != green
+}
+
+test "a total is cream while it's short, and follows a drag before it's let go" {
+  birch = sit_at("birch-1", 6, 4)
+  wait(1s)
+  expect ["A5", "D5"].map(cell => birch.color(cell, across: 0.32)) == [green, cream]
+  birch.point_at("D3")
+  birch.tab.pointer_down()
+  birch.point_at("D3", across: 3.5)
+  wait(1s)
+  expect ["A5", "D5"].map(cell => birch.color(cell, across: 0.32)) == [red, cream]
 }
 
 test "the list of clues says what each shelf shelters, and what each column has" {

@@ -45,7 +45,11 @@ pub fn Play.is_solved(self) -> Bool {
   @board.trunk == @puzzle.answer
 }
 
-pub fn Play.tally(self) -> Tally { Tally.of(@shown().trunk, @puzzle.clues) }
+pub fn Play.tally(self) -> Tally {
+  claim result.is_true_of(@shown().trunk, @puzzle.clues)
+
+  Tally.of(@shown().trunk, @puzzle.clues)
+}
 
 // The shelf that's being held, or else the one that's pointed at.
 pub fn Play.chosen_shelf(self) -> Size? {

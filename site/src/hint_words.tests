@@ -8,7 +8,7 @@ fn all_hints(wood: Wood, number: Int) -> List<Text> {
   while board.trunk != puzzle.answer {
     hint = hint_for(board, puzzle) else panic("there's no hint")
     said.push(explain(hint, board, puzzle.clues))
-    board = hint.followed(board, puzzle.answer)
+    board = hint.followed(board, puzzle)
   }
 
   said
@@ -48,5 +48,5 @@ test "one hint clears all that a full column rules out" {
   hint = hint_for(board, puzzle) else panic("there's no hint")
   expect explain(hint, board, puzzle.clues)
     == "Column B already has its 1 shelf, so B1, B2 and B3 are bare."
-  expect hint.followed(board, puzzle.answer).marks.size == 3
+  expect hint.followed(board, puzzle).marks.size == 3
 }

@@ -8,7 +8,7 @@ fn expect_hints_to_finish(take board: Board, puzzle: Puzzle) {
   for _ in 0..400 {
     if board.trunk == puzzle.answer { return }
     hint = hint_for(board, puzzle) else panic("there's no hint")
-    after = hint.followed(board, puzzle.answer)
+    after = hint.followed(board, puzzle)
     expect after != board
     board = after
   }

@@ -104,7 +104,7 @@ pub fn Play.start_over(edit self) { @commit(Board(@puzzle.clues.buds)) }
 pub fn Play.take_hint(edit self) {
   @gesture = none
   if @hint is some(hint) {
-    @commit(hint.followed(@board, @puzzle.answer))
+    @commit(hint.followed(@board, @puzzle))
   } else if not @is_solved() {
     @hint = hint_for(@board, @puzzle)
   }

@@ -36,6 +36,13 @@ pub fn Board.leads_to(self, grown: Trunk) -> Bool {
   @trunk.is_within(grown) and @marks.all(cell => not grown.is_covered(cell))
 }
 
+// Whether an end could grow to this reach with no mark or neighbor in its way.
+pub spec fn Board.can_grow(self, end: End, reach: Reach) -> Bool {
+  end.shelf < @trunk.shelves.size
+    and reach <= @trunk.room(end)
+    and @leads_to(@trunk.stretched(end, reach))
+}
+
 // The cell that an end would be in if it had this reach.
 pub fn Board.cell_at(self, end: End, reach: Reach) -> Cell {
   root = @trunk.shelves[end.shelf].root
@@ -49,8 +56,12 @@ pub fn Board.furthest(self, end: End) -> Reach {
     if @leads_to(grown) { grown.reach(end) <= result }
   }
 
+  claim every reach in @trunk.reach(end)..=result { @can_grow(end, reach) }
+
   room = @trunk.room(end)
   for reach in @trunk.reach(end)..room {
+    invariant every shorter in @trunk.reach(end)..=reach { @can_grow(end, shorter) }
+
     if @marks.has(@cell_at(end, reach + 1)) { return reach }
   }
 

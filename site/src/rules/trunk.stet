@@ -57,10 +57,17 @@ pub fn Trunk.ends(self) -> List<End> {
   List.filled_by(@shelves.size * 2, i => End { shelf: i / 2, side: Side.all[i % 2] })
 }
 
-pub fn Trunk.reach(self, end: End) -> Reach { @shelves[end.shelf].reach(end.side) }
+pub fn Trunk.reach(self, end: End) -> Reach {
+  require end.shelf < @shelves.size
+  claim never panics
+
+  @shelves[end.shelf].reach(end.side)
+}
 
 // The furthest that an end can reach while every other end stays where it is.
 pub fn Trunk.room(self, end: End) -> Reach {
+  require end.shelf < @shelves.size
+  claim never panics
   claim @reach(end) <= result <= @girth - 2 - @shelves[end.shelf].reach(end.side.opposite())
   claim every i, other in @shelves {
     i == end.shelf or @shelves[end.shelf].with_reach(end.side, result).is_clear_of(other, @girth)

@@ -10,6 +10,23 @@ pub data Span { row: Row, sure: Columns, possible: Columns }
 // A shelf would shelter too many or too few, or a column would hold too many or too few.
 pub type Clash = too_many(shelf: Size) | too_few(shelf: Size) | overfull(Column) | underfull(Column)
 
+pub spec fn Clash.is_true_of(self, trunk: Trunk, clues: Clues) -> Bool {
+  match self {
+    :too_many(shelf) => shelf < trunk.shelves.size
+      and shelf < clues.numbers.size
+      and trunk.sheltered_count(trunk.shelves[shelf]) > clues.numbers[shelf]
+    :too_few(shelf) => shelf < trunk.shelves.size
+      and shelf < clues.numbers.size
+      and trunk.sheltered_count(trunk.shelves[shelf]) < clues.numbers[shelf]
+    :overfull(column) => column < clues.totals.size
+      and clues.totals[column] is some(total)
+      and trunk.total(column) > total
+    :underfull(column) => column < clues.totals.size
+      and clues.totals[column] is some(total)
+      and trunk.total(column) < total
+  }
+}
+
 pub spec fn allows(span: Span, shelf: Shelf, girth: Girth) -> Bool {
   span.row == shelf.root.row and every column in 0..max_girth {
     if shelf.covers(column, girth) {
@@ -233,6 +250,10 @@ fn total_range(spans: [Span], column: Column) -> (Size, Size) {
 pub fn find_clash(spans: [Span], clues: Clues, moved: Size, changed: Columns) -> Clash? {
   claim every trunk: Trunk {
     if all_allow(spans, trunk) and clues.is_solved_by(trunk) { result is none }
+  }
+
+  claim every trunk: Trunk {
+    if all_allow(spans, trunk) and result is some(clash) { clash.is_true_of(trunk, clues) }
   }
 
   for column, shown in clues.totals {

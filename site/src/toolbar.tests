@@ -42,6 +42,17 @@ test "Undo or Escape in the middle of a drag drops the drag" {
   expect lesson.drawn() == [".#...#", if key == "escape" { "x#.#.#" } else { ".#.#.#" }]
 }
 
+test "so does rolling the bark, which would otherwise pull the shelf a column further" {
+  lesson = first_lesson()
+  lesson.point_at("B1")
+  lesson.tab.pointer_down()
+  lesson.point_at("C1")
+  lesson.tab.press("a")
+  lesson.point_at("C1", across: 0.6)
+  lesson.tab.pointer_up()
+  expect lesson.drawn() == ["#...#.", "#.#.#."] and lesson.tab.is_disabled("Undo")
+}
+
 test "rolling the bark moves the shelves, the totals and what the pointer finds" {
   lesson = totals_lesson()
   lesson.tab.click("Roll left")
@@ -66,6 +77,18 @@ test "a puzzle can be solved by the keys alone" {
   expect lesson.message() == "The 2 at D1 spans D to E, and shelters 1 shelf."
   lesson.tab.press("shift+right")
   expect lesson.is_solved()
+}
+
+test "a solved puzzle isn't spoiled by the keys" {
+  lesson = first_lesson()
+  lesson.drag("B1", 2)
+  lesson.tab.focus(bark)
+  for key in ["shift+left", "h", "h", "down", "left", "space"] { lesson.tab.press(key) }
+  expect lesson.drawn() == [".###.#", ".#.#.#"] and lesson.is_solved()
+
+  // A solved board hides its marks, so it takes Undo to show that none was made.
+  lesson.tab.click("Undo")
+  expect lesson.drawn() == [".#...#", ".#.#.#"]
 }
 
 test "a hint gives its reason and shows where it looks, and only then can make its move" {
@@ -103,4 +126,32 @@ test "a hint goes away when the board changes, by a move or by Undo" {
   expect lesson.tab.is_visible("Do it")
   lesson.tab.click("Undo")
   expect not lesson.tab.is_visible("Do it")
+}
+
+test "it goes by Redo, by starting over, by the keys, and by a move in another tab" {
+  set_time_limit(120s)
+  lesson = seam_lesson()
+  for cell in ["A1", "C1"] { lesson.tap(cell) }
+  lesson.tab.click("Undo")
+  lesson.point_at("D1")
+  lesson.tab.press("h")
+  expect lesson.tab.is_visible("Do it")
+  match each("Redo", "Start over", "shift+right", "another tab") {
+    "shift+right" => lesson.tab.press_in(bark, "shift+right")
+    "another tab" => seam_lesson().drag("D1", 1)
+    button => lesson.tab.click(button)
+  }
+
+  expect lesson.tab.is_visible("Hint") and lesson.tab.count(css(".message .hint")) == 0
+}
+
+test "it goes as soon as a drag moves a shelf, since it may no longer be true" {
+  lesson = first_lesson()
+  lesson.drag("F1", -1)
+  lesson.tab.press("h")
+  lesson.point_at("E1")
+  lesson.tab.pointer_down()
+  expect lesson.message() == "The 1 at F1 reaches too far left. Draw it back from E1."
+  lesson.point_at("F1")
+  expect lesson.message() == "The 1 at F1 shelters 1 shelf."
 }

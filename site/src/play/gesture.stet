@@ -18,7 +18,7 @@ data Grip { shelf: Size, root_column: Int, side: Side? }
 type Tool = stretch(Grip) | mark | erase
 
 pub type Gesture {
-  before: Board,
+  pub readonly before: Board,
   tool: Tool,
   last: Spot,
 
@@ -28,9 +28,16 @@ pub type Gesture {
   // Whether the shelf that's held has no room to follow the pointer.
   pub readonly is_blocked: Bool = false,
 }
+  // A drag changes no shelf but the one that it holds, and a stroke on the bark changes none.
+  claim @board.trunk.has_roots_of(@before.trunk)
+  claim every i, shelf in @board.trunk.shelves {
+    shelf == @before.trunk.shelves[i] or (@tool is :stretch(grip) and grip.shelf == i)
+  }
 
 // A press on a shelf takes hold of it, and a press on the bark adds or removes marks.
 pub fn Gesture.begin(board: Board, spot: Spot) -> Gesture? {
+  claim if result is some(gesture) { gesture.before == board }
+
   cell = try spot.cell(board.trunk)
   if board.trunk.shelf_at(cell) is some(shelf) {
     offset = offset_in(board.trunk, shelf, cell)
@@ -60,6 +67,8 @@ pub fn Gesture.held_shelf(self) -> Size? {
 }
 
 pub fn Gesture.move_to(edit self, spot: Spot) {
+  claim @before == old @before
+
   match copy @tool {
     :stretch(grip) => if spot.column != @last.column { @pull(grip, spot.column - grip.root_column) }
     :mark | :erase => for passed in path(@last, spot) { @brush(passed) }
@@ -70,6 +79,8 @@ pub fn Gesture.move_to(edit self, spot: Spot) {
 
 // The end that's held comes to the pointer. Past the root, it pulls the other end out instead.
 fn Gesture.pull(edit self, grip: Grip, offset: Int) {
+  proved require @tool == :stretch(grip)
+
   side = grip.side else (side_of(offset) else return)
   @tool = :stretch(Grip { ..grip, side })
   outward = if side == :right { offset } else { -offset }

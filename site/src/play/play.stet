@@ -23,10 +23,21 @@ pub type Play {
   // How many columns the bark has been rolled to the left. It keeps counting past a whole turn.
   pub readonly roll: Int = 0,
 
-  // A hint is about the board as it was when it was asked for, so any change takes it away.
+  // A hint is about the board as it was when it was asked for, so any change takes it away, even
+  // one in the middle of a drag.
   pub readonly hint: Hint? = none,
   history: History<Board> = History.new(),
 }
+  // The hint on the screen is right for the board on the screen.
+  claim if @hint is some(hint) {
+    hint.is_right_for(@board, @puzzle) and if @gesture is some(gesture) { gesture.board == @board }
+  }
+
+  // A gesture grew from the board as it is now, so lifting it can't bring back an older one.
+  claim if @gesture is some(gesture) { gesture.before == @board }
+
+  // A solved puzzle has no gesture or hint that could spoil it.
+  claim if @board.trunk == @puzzle.answer { @gesture is none and @hint is none }
 
 pub fn Play.new(tree: Tree, take puzzle: Puzzle, take board: Board) -> Play {
   require puzzle.clues.buds.is_within(board.trunk)
@@ -57,25 +68,43 @@ pub fn Play.chosen_shelf(self) -> Size? {
 }
 
 pub fn Play.press(edit self, spot: Spot) {
+  claim @board == old @board
+
   @cursor = spot.cell(@board.trunk)
   if not @is_solved() { @gesture = Gesture.begin(@board, spot) }
+  if @gesture is some(gesture) and gesture.board != @board { @hint = none }
 }
 
 pub fn Play.point_at(edit self, spot: Spot) {
+  claim @board == old @board
+
   @cursor = spot.cell(@board.trunk)
-  if edit @gesture is some(gesture) { gesture.move_to(spot) }
+  if edit @gesture is some(gesture) {
+    gesture.move_to(spot)
+    if gesture.board != @board { @hint = none }
+  }
 }
 
 pub fn Play.look_away(edit self) { @cursor = none }
 
 pub fn Play.lift(edit self) {
+  claim @board == old @shown() and @gesture is none
+
   if @gesture.take() is some(gesture) { @commit(gesture.board) }
 }
 
-pub fn Play.cancel(edit self) { @gesture = none }
+pub fn Play.cancel(edit self) {
+  claim @board == old @board and @gesture is none
+
+  @gesture = none
+}
 
 // A move that changes nothing isn't a step to undo.
 fn Play.commit(edit self, board: Board) {
+  // The only move that takes a solved puzzle apart is starting over.
+  proved require not @is_solved() or board == Board(@puzzle.clues.buds)
+  claim @board == board and @gesture is none
+
   @gesture = none
   if board == @board { return }
   @hint = none
@@ -87,11 +116,15 @@ pub fn Play.can_undo(self) -> Bool { @history.can_undo() }
 pub fn Play.can_redo(self) -> Bool { @history.can_redo() }
 
 pub fn Play.undo(edit self) {
+  claim @gesture is none
+
   @gesture = none
   if @history.undo(edit @board) { @hint = none }
 }
 
 pub fn Play.redo(edit self) {
+  claim @gesture is none
+
   @gesture = none
   if @history.redo(edit @board) { @hint = none }
 }
@@ -102,6 +135,9 @@ pub fn Play.start_over(edit self) { @commit(Board(@puzzle.clues.buds)) }
 
 // The first call shows a hint, and the next one makes its move.
 pub fn Play.take_hint(edit self) {
+  // It makes no move that it hasn't shown first.
+  claim if old @hint is none { @board == old @board }
+
   @gesture = none
   if @hint is some(hint) {
     @commit(hint.followed(@board, @puzzle))
@@ -112,12 +148,17 @@ pub fn Play.take_hint(edit self) {
 
 // Rolling moves the seam, so that a shelf that crosses it can be seen whole.
 pub fn Play.roll_by(edit self, columns: Int) {
+  // A drag can't go on, since the pointer is now over another column.
+  claim @gesture is none and @board == old @board and @roll == old @roll + columns
+
   @gesture = none
   @roll += columns
 }
 
 // Moves the cursor by keys. It goes round the trunk, and stops at the top and the bottom.
 pub fn Play.move_cursor(edit self, down: Int = 0, across: Int = 0) {
+  claim @gesture is none and @board == old @board
+
   trunk = @board.trunk
   spot = match @cursor {
     some(cell) => Spot {
@@ -133,6 +174,8 @@ pub fn Play.move_cursor(edit self, down: Int = 0, across: Int = 0) {
 
 // Moves the end on the cursor's side of its shelf by one cell, and takes the cursor along.
 pub fn Play.nudge(edit self, toward: Side) {
+  claim if old @is_solved() { @board == old @board }
+
   cell = @cursor else return
   shelf = @board.trunk.shelf_at(cell) else return
   if @is_solved() { return }
@@ -145,6 +188,8 @@ pub fn Play.nudge(edit self, toward: Side) {
 }
 
 pub fn Play.toggle_mark(edit self) {
+  claim if old @is_solved() { @board == old @board }
+
   cell = @cursor else return
   @press(Spot { row: cell.row, column: cell.column })
   @lift()

@@ -1,0 +1,70 @@
+import ../forest { puzzle_on }
+import ../rules/helpers { Small }
+
+// Most of these are on a lesson's bark, but some are below it or past its seam.
+fn spot_at(row: Small, column: Small) -> Spot { Spot { row: row % 4, column: column - 1 } }
+
+type Move =
+  | press(row: Small, column: Small)
+  | point_at(row: Small, column: Small)
+  | lift
+  | cancel
+  | roll
+  | nudge(Side)
+  | toggle_mark
+  | ask_for_hint
+  | follow_hint
+  | solve
+  | start_over
+  | undo
+  | redo
+
+fn make(edit play: Play, move: Move) {
+  match move {
+    :press(row, column) => play.press(spot_at(row, column))
+    :point_at(row, column) => play.point_at(spot_at(row, column))
+    :lift => play.lift()
+    :cancel => play.cancel()
+    :roll => play.roll_by(1)
+    :nudge(side) => play.nudge(side)
+    :toggle_mark => play.toggle_mark()
+    :ask_for_hint => play.take_hint()
+    :follow_hint => {
+      if play.hint is none { play.take_hint() }
+      play.take_hint()
+    }
+    :solve => play.commit(Board(play.puzzle.answer))
+    :start_over => play.start_over()
+    :undo => play.undo()
+    :redo => play.redo()
+  }
+}
+
+test "after any moves, Undo and Redo agree with a plain list of boards" (moves: List<Move>) {
+  tree = Tree { wood: :hazel, number: each(1, 3) }
+  puzzle = puzzle_on(tree)
+  var play = Play(tree, puzzle, Board(puzzle.clues.buds))
+  var boards: List<Board> = [play.board], at = 0
+  for move in moves {
+    if move == :solve and play.is_solved() { continue }
+    before = copy play
+    make(edit play, move)
+    if move == :undo {
+      at = max(at - 1, 0)
+    } else if move == :redo {
+      at = min(at + 1, boards.size - 1)
+    } else if play.board != before.board {
+      expect move == :start_over or not before.is_solved()
+      boards = boards[..at + 1] + [play.board]
+      at += 1
+    }
+
+    expect play.board == boards[at]
+    expect play.can_undo() == (at > 0) and play.can_redo() == (at < boards.size - 1)
+
+    // A hint stays for just as long as the board on the screen does.
+    if before.hint is not none {
+      expect play.hint == if play.shown() == before.shown() { before.hint } else { none }
+    }
+  }
+}

@@ -1,20 +1,7 @@
 import ../forest { Tree, Wood, puzzle_on }
-import ../rules/helpers { Small }
-import ../rules/sketch
+import ../rules/helpers { Sprout, trunk_from }
 import ../solver/slides { sliding_columns }
-
-// Each hint has to change the board, and there has to be one for as long as it's unsolved.
-fn expect_hints_to_finish(take board: Board, puzzle: Puzzle) {
-  for _ in 0..400 {
-    if board.trunk == puzzle.answer { return }
-    hint = hint_for(board, puzzle) else panic("there's no hint")
-    after = hint.followed(board, puzzle)
-    expect after != board
-    board = after
-  }
-
-  panic("the hints never finished")
-}
+import ./messes { Scribble, hints_to_finish, pinned_puzzle, puzzle_from, scribbled }
 
 test "hints alone solve a tree of every wood" {
   set_time_limit(120s)
@@ -23,25 +10,58 @@ test "hints alone solve a tree of every wood" {
     number: each(2, 4),
   })
 
-  expect_hints_to_finish(Board(puzzle.clues.buds), puzzle)
+  _ = hints_to_finish(Board(puzzle.clues.buds), puzzle)
 }
 
-type Blunder = stretch(end: u8, reach: Small) | mark(row: Small, column: Small)
+test "hints lead out of any mess, in every lesson and wood" (
+  choice: u8,
+  scribbles: List<Scribble>,
+) {
+  set_time_limit(120s)
+  puzzle = pinned_puzzle(choice)
+  _ = hints_to_finish(scribbled(puzzle, scribbles), puzzle)
+}
 
-// These are the answers of two birches. Setting them afresh for each run would be slow.
-const answers = [[".=o=.o", "...==o", "..=o==", ".=o=.o"], ["o..===", "o.=o.=", "..o.o=", ".o==.."]]
+test "and on a birch whose hints begin with a full column" (scribbles: List<Scribble>) {
+  puzzle = puzzle_from(["o..===", "o.=o.=", "..o.o=", ".o==.."])
+  _ = hints_to_finish(scribbled(puzzle, scribbles), puzzle)
+}
 
-test "hints lead out of any mess" (is_first: Bool, blunders: List<Blunder>) {
-  answer = sketch.read(answers[Int(is_first)])
-  puzzle = Puzzle.of(answer, sliding_columns(answer)) else panic("it isn't a puzzle")
-  var board = Board(puzzle.clues.buds)
-  ends = board.trunk.ends()
-  for blunder in blunders {
-    match blunder {
-      :stretch(end, reach) => board.stretch(ends[Int(end) % ends.size], reach)
-      :mark(row, column) => board.set_mark(Cell { row: row % 4, column: column % 6 }, true)
+test "and in puzzles that no recipe would set" (sprouts: List<Sprout>, scribbles: List<Scribble>) {
+  answer = trunk_from(sprouts)
+  if not answer.shelves.is_empty() and Puzzle.of(answer, sliding_columns(answer)) is some(puzzle) {
+    _ = hints_to_finish(scribbled(puzzle, scribbles), puzzle)
+  }
+}
+
+// Every board that has no mistake: each end at each reach up to the answer's, with each choice of
+// bare cells marked.
+fn sound_boards(puzzle: Puzzle) -> List<Board> {
+  var boards: List<Board> = [Board(puzzle.clues.buds)]
+  for end in puzzle.answer.ends() {
+    boards = boards.flat_map(board => List.filled_by(puzzle.answer.reach(end) + 1, reach => {
+      var grown = copy board
+      grown.stretch(end, reach)
+      grown
+    }))
+  }
+
+  for row in 0..puzzle.answer.height {
+    for column in 0..puzzle.answer.girth {
+      if puzzle.answer.is_covered(Cell { row, column }) { continue }
+      var marked = copy boards
+      for edit board in marked { board.set_mark(Cell { row, column }, true) }
+      boards.append(marked)
     }
   }
 
-  expect_hints_to_finish(board, puzzle)
+  boards
+}
+
+test "a lesson or the first birch has a hint on every unsolved board that has no mistake" {
+  set_time_limit(120s)
+  puzzle = pinned_puzzle(each(0, 1, 2, 3, 4))
+  for board in sound_boards(puzzle) {
+    expect board.trunk == puzzle.answer or hint_for(board, puzzle) is not none
+  }
 }

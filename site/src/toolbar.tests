@@ -1,5 +1,5 @@
-import test_tabs { css, wait }
-import ./helpers { bark, first_lesson, seam_lesson, totals_lesson }
+import test_tabs { TestColor, css, wait }
+import ./helpers { Sitting, bark, first_lesson, seam_lesson, totals_lesson }
 
 with test_tabs
 
@@ -102,6 +102,25 @@ test "a hint gives its reason and shows where it looks, and only then can make i
     == [true, false]
   lesson.tab.click("Do it")
   expect lesson.is_solved() and lesson.tab.is_disabled("Hint")
+}
+
+const pink = TestColor { r: 0xff, g: 0x9d, b: 0xe6, a: 255 }
+
+// The cells, or the totals below them, that have a hint's ring around their clue.
+fn ringed(lesson: Sitting, cells: [Str]) -> List<Text> {
+  wait(500ms)
+  cells.filter(cell => lesson.color(cell, across: 0.86, down: 0.45) == pink).map(cell => Text(cell))
+}
+
+test "the ring is on the clue that a hint argues from, be it another shelf's or a total" {
+  lesson = totals_lesson()
+  clues = ["D1", "C2", "F2", "B3", "E3", "A4", "C4"]
+  for _ in 0..3 { lesson.tab.press("h") }
+  expect lesson.message().starts_with("The 0 at E3 has to reach left to D3. Otherwise the 2 at C2")
+  expect ringed(lesson, clues) == ["C2"]
+  for _ in 0..4 { lesson.tab.press("h") }
+  expect lesson.message() == "Column C already has its 1 shelf, so C1 is bare."
+  expect ringed(lesson, clues) == ["C4"]
 }
 
 test "a hint points out mistakes first" {

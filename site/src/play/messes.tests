@@ -16,13 +16,22 @@ pub fn puzzle_from(rows: [Text]) -> Puzzle {
 // Any lesson, or the first tree of any wood.
 pub fn pinned_puzzle(choice: u8) -> Puzzle { puzzle_from(pins.all[choice % pins.all.size].answer) }
 
-// The first two may well be wrong. The others are right, though they may be far ahead of the solver.
-pub type Scribble = stretch(end: u8, reach: u8) | mark(u8) | guess_reach(end: u8, reach: u8) | guess_mark(u8)
+// The first two may well be wrong. The others are right, though they may be far ahead of the
+// solver.
+pub type Scribble =
+  | stretch(end: u8, reach: u8)
+  | mark(u8)
+  | guess_reach(end: u8, reach: u8)
+  | guess_mark(u8)
 
 pub fn scribbled(puzzle: Puzzle, scribbles: [Scribble]) -> Board {
   var board = Board(puzzle.clues.buds)
   (answer, ends) = (puzzle.answer, puzzle.answer.ends())
-  cells = List.filled_by(answer.height * answer.girth, i => Cell { row: i / answer.girth, column: i % answer.girth })
+  cells = List.filled_by(answer.height * answer.girth, i => Cell {
+    row: i / answer.girth,
+    column: i % answer.girth,
+  })
+
   bare = cells.filter(cell => not answer.is_covered(cell))
   for scribble in scribbles {
     match scribble {

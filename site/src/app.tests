@@ -113,6 +113,18 @@ test "two tabs on one tree share their moves, and a tab on another keeps to its 
   expect other.drawn() == [".#.##.", ".#....", "..#.#."]
 }
 
+test "another tab's move ends a drag, and Undo can't take it back" {
+  set_time_limit(120s)
+  (one, two) = (seam_lesson(), seam_lesson())
+  one.tap("A1")
+  one.point_at("D1")
+  one.tab.pointer_down()
+  one.point_at("E1")
+  two.drag("B2", -1)
+  one.tab.pointer_up()
+  expect one.drawn() == ["x#.#..", "##....", "..#.#."] and one.tab.is_disabled("Undo")
+}
+
 test "the game can be played when nothing can be saved, or what's saved is nonsense" {
   lesson = first_lesson()
   lesson.tab.store(:local, "shelves", "nonsense")

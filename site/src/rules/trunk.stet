@@ -1,5 +1,5 @@
 // A trunk and its shelves: where they may grow, and which ones shelter which.
-import ./shelf { Cell, Column, Girth, Reach, Shelf, Side }
+import ./shelf { Cell, Column, Girth, Reach, Shelf, Side, distance }
 
 pub type Height = Int where 1 <= it <= 16
 
@@ -153,4 +153,30 @@ pub proof fn shelves_never_touch(trunk: Trunk, i: Size, j: Size, cell: Cell) {
     Cell { ..cell, column: if cell.column + 1 == trunk.girth { 0 } else { cell.column + 1 } },
     trunk.girth,
   )
+}
+
+// Every other rule leans on `covers`, so this says it again with remainders: a shelf is one run of
+// cells through its root, which carries on across the seam.
+pub proof fn a_shelf_is_one_run(trunk: Trunk, shelf: Shelf, column: Column) {
+  require trunk.shelves.has(shelf)
+  claim shelf.covers(column, trunk.girth) == any offset in -shelf.left..=shelf.right {
+    (shelf.root.column + offset).floor_mod(trunk.girth) == column
+  }
+
+  spec (rightward, leftward) = (
+    distance(shelf.root.column, column, :right, trunk.girth),
+    distance(shelf.root.column, column, :left, trunk.girth),
+  )
+  prove if column < trunk.girth {
+    (shelf.root.column + rightward).floor_mod(trunk.girth) == column
+      and (shelf.root.column + -leftward).floor_mod(trunk.girth) == column
+  }
+}
+
+// No shelf rings the trunk: the cell past its right end is bare.
+pub proof fn no_shelf_rings_the_trunk(trunk: Trunk, shelf: Shelf) {
+  require trunk.shelves.has(shelf)
+
+  spec past = (shelf.root.column + shelf.right + 1).floor_mod(trunk.girth)
+  claim not trunk.is_covered(Cell { row: shelf.root.row, column: past })
 }

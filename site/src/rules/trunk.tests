@@ -1,3 +1,4 @@
+import random
 import ./helpers { Sprout, grid_of, sketch_of, trunk_from }
 import ./sketch
 
@@ -30,8 +31,7 @@ test "a shelf in between hides what it covers, and no more" {
 
 test "the top and the bottom don't join" { expect counts(["o...", "o..."]) == [1, 0] }
 
-test "the counts match drips that fall down a grid" (sprouts: List<Sprout>) {
-  trunk = trunk_from(sprouts)
+fn expect_drips_to_agree(trunk: Trunk) {
   grid = grid_of(trunk)
   for index, shelf in trunk.shelves {
     var wetted = Set<Int>()
@@ -47,6 +47,27 @@ test "the counts match drips that fall down a grid" (sprouts: List<Sprout>) {
   for column in 0..trunk.girth {
     expect trunk.total(column) == grid.count(row => row[column] is not none)
   }
+}
+
+test "the counts match drips that fall down a grid" (sprouts: List<Sprout>) {
+  expect_drips_to_agree(trunk_from(sprouts))
+}
+
+test "they do on a crowded trunk of any size, with shelves of any width" (
+  height: Height,
+  girth: Girth,
+  seed: u32,
+) {
+  var trunk = Trunk(height, girth), rng = random.new(seed)
+  for _ in 0..2 * height {
+    root = Cell { row: rng.below(height), column: rng.below(girth) }
+    if not trunk.add(Shelf { root }) { continue }
+    for side in Side.all {
+      trunk.stretch(End { shelf: trunk.shelves.size - 1, side }, rng.below(1 + rng.below(girth)))
+    }
+  }
+
+  expect_drips_to_agree(trunk)
 }
 
 test "a shelf stops one cell short of its neighbor, across the seam too" {

@@ -101,9 +101,9 @@ fn opens_the_way(step: Step, board: Board, clues: Clues) -> Bool {
 pub fn Hint.followed(self, board: Board, puzzle: Puzzle) -> Board {
   claim result.trunk.has_roots_of(board.trunk)
 
-  // It makes the move that the hint named.
+  // It makes the move that the hint named, which changes the board.
   claim if @is_right_for(board, puzzle) {
-    result != board and match self {
+    match self {
       :too_long(end) => result.trunk.reach(end) == puzzle.answer.reach(end)
       :wrong_mark(cell) => not result.marks.has(cell)
       :next(:grow(end, reach, _)) => result.trunk.reach(end) == reach
@@ -112,9 +112,16 @@ pub fn Hint.followed(self, board: Board, puzzle: Puzzle) -> Board {
     }
   }
 
+  claim if @is_right_for(board, puzzle) { result != board }
+
   // It never brings a mistake to a board that had none.
   claim if @is_right_for(board, puzzle) and board.leads_to(puzzle.answer) {
     result.leads_to(puzzle.answer)
+  }
+
+  // The marks are new, since a shelf could still have grown into their cells.
+  prove every cell: Cell {
+    if is_open(cell, board) { not board.marks.has(cell) }
   }
 
   var after = copy board

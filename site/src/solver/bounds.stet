@@ -164,7 +164,6 @@ fn fewest_sheltered(spans: [Span], upper: Size) -> Int {
   (occupied, _) = between(spans, spans[upper].row, 16)
   var count = 0, unexplained = both(spans[upper].sure, occupied)
   for lower in 0..spans.size {
-    invariant 0 <= count <= lower
     invariant every column in 0..max_girth {
       if has(unexplained, column) { has(spans[upper].sure, column) and has(occupied, column) }
     }

@@ -82,9 +82,5 @@ pub proof fn no_total_is_spare(puzzle: Puzzle, column: Column) {
     }
   } by {
     slide_changes_one_total(puzzle.answer, end, slid)
-    prove fewer.buds.is_within(slid)
-    prove every other in 0..slid.girth {
-      other == column or slid.total(other) == puzzle.answer.total(other)
-    }
   }
 }

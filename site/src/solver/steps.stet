@@ -208,7 +208,6 @@ fn Outlook.clearing(self, clues: Clues, cell: Cell) -> Step? {
 
   var objections = List<Objection>()
   for index, shelf in @board.trunk.shelves {
-    invariant every objection in objections { objection.is_fair(cell, @board, clues) }
     invariant every trunk: Trunk {
       every i in 0..index {
         if @board.leads_to(trunk) and trunk.shelves[i].is_at(cell, trunk.girth) {

@@ -85,7 +85,11 @@ pub fn Play.point_at(edit self, spot: Spot) {
   }
 }
 
-pub fn Play.look_away(edit self) { @cursor = none }
+pub fn Play.look_away(edit self) {
+  claim @board == old @board
+
+  @cursor = none
+}
 
 pub fn Play.lift(edit self) {
   claim @board == old @shown() and @gesture is none
@@ -135,8 +139,9 @@ pub fn Play.start_over(edit self) { @commit(Board(@puzzle.clues.buds)) }
 
 // The first call shows a hint, and the next one makes its move.
 pub fn Play.take_hint(edit self) {
-  // It makes no move that it hasn't shown first.
-  claim if old @hint is none { @board == old @board }
+  // It makes no move but the one that it has shown.
+  claim @board
+    == if old @hint is some(hint) { hint.followed(old @board, @puzzle) } else { old @board }
 
   @gesture = none
   if @hint is some(hint) {

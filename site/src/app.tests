@@ -1,5 +1,5 @@
 import test_tabs { css, open_tab, role, wait }
-import ./helpers { first_lesson, seam_lesson, sit_at }
+import ./helpers { Sitting, first_lesson, seam_lesson, sit_at }
 import ./pins { Pin }
 import ./rules/shelf { Cell }
 import ./rules/sketch
@@ -123,6 +123,31 @@ test "another tab's move ends a drag, and Undo can't take it back" {
   two.drag("B2", -1)
   one.tab.pointer_up()
   expect one.drawn() == ["x#.#..", "##....", "..#.#."] and one.tab.is_disabled("Undo")
+}
+
+// Saves a board with its second shelf stretched by one, as another tab would, while this one isn't
+// listening.
+fn save_unheard(lesson: Sitting, id: Str) {
+  board = `{"reaches":[0,0,0,1,0,0,0,0,0,0],"marks":[]}`
+  lesson.tab.store(:local, "shelves", `{"boards":{"` + id + `":` + board + "}}", is_heard: false)
+}
+
+test "a tab that has missed another's moves takes them up, and doesn't save over them" {
+  lesson = seam_lesson()
+  save_unheard(lesson, "hazel-4")
+  lesson.tap("A1")
+  expect lesson.drawn() == [".#.##.", ".#....", "..#.#."]
+  lesson.tab.reload()
+  expect lesson.drawn() == [".#.##.", ".#....", "..#.#."]
+}
+
+test "if the moves that it missed were on another tree, its own move stands" {
+  lesson = seam_lesson()
+  save_unheard(lesson, "hazel-3")
+  lesson.tap("A1")
+  expect lesson.drawn() == ["x#.#..", ".#....", "..#.#."] and lesson.tab.is_enabled("Undo")
+  lesson.tab.click("Previous tree")
+  expect lesson.drawn() == ["...#..", "..##.#", ".#..#."]
 }
 
 test "the game can be played when nothing can be saved, or what's saved is nonsense" {

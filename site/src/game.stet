@@ -4,7 +4,7 @@ import storage
 import worker
 import ./forest { Tree }
 import ./play/play { Play }
-import ./play/progress { Progress, SavedBoard }
+import ./play/progress { Progress }
 
 live saved = storage.slot("shelves", Progress {}, on.outside_change: follow_other_tab())
 
@@ -16,6 +16,11 @@ pub live tree = @named_tree else @progress.last_tree()
 
 // This is none while the setter is at work.
 pub var current: Play? = none
+
+// The board on the screen is the one that a reload would bring back.
+tested claim if @current is some(play) {
+  play.board == @progress.board_on(play.tree, play.puzzle.clues.buds)
+}
 
 pub live is_solved = @current?.is_solved() == true
 
@@ -42,11 +47,12 @@ task set_puzzle {
 // Every move goes through here, so that none goes unsaved.
 pub fn make(move: fn(edit Play)) {
   var play = @current else return
+  before = copy play.board
   move(edit play)
-  has_changed = @current?.board != play.board
-  (played, board, is_done) = (play.tree, SavedBoard.of(play.board), play.is_solved())
   @current = play
-  if has_changed { @saved.change(it => it.record(played, board, is_done)) }
+  if play.board != before {
+    @saved.change(it => it.record(play.tree, before, play.board, play.is_solved()))
+  }
 }
 
 // If the same tree is open in two tabs, each takes up the other's moves.

@@ -49,14 +49,25 @@ pub fn Progress.board_on(self, tree: Tree, buds: Trunk) -> Board {
   (@boards.get(tree.id()) else SavedBoard {}).restored(buds)
 }
 
-pub fn Progress.record(edit self, tree: Tree, board: SavedBoard, is_solved: Bool) {
+// Saves a move, which turned the board `before` into `after`.
+pub fn Progress.record(edit self, tree: Tree, before: Board, after: Board, is_solved: Bool) {
   claim every id in old @solved { @solved.has(id) }
+  claim every id, saved in old @boards { id == tree.id() or @boards.get(id) == saved }
 
-  @boards[tree.id()] = board
+  // Any board but the one that the move was made on is another tab's work, which mustn't be lost.
+  claim if old @board_on(tree, before.trunk.buds()) == before {
+    @boards.get(tree.id()) == SavedBoard.of(after)
+  } else {
+    identical(self, old self)
+  }
+
+  @boards[tree.id()] = SavedBoard.of(after)
   if is_solved { @solved.push_unique(tree.id()) }
 }
 
 pub fn Progress.visit(edit self, tree: Tree) {
+  claim identical(self, Progress { ..old self, recent: @recent })
+
   @recent.retain(id => Tree.parse(id)?.wood != tree.wood)
   @recent.push(tree.id())
 }

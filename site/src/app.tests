@@ -160,6 +160,17 @@ test "the game can be played when nothing can be saved, or what's saved is nonse
   expect lesson.is_solved()
 }
 
+test "moves that can't be saved still add up, and are saved once there's room" {
+  lesson = seam_lesson()
+  lesson.tab.set_storage_full(true)
+  lesson.tap("A1")
+  lesson.drag("D1", 1)
+  lesson.tab.set_storage_full(false)
+  lesson.tap("C1")
+  lesson.tab.reload()
+  expect lesson.drawn() == ["x#x##.", ".#....", "..#.#."]
+}
+
 test "the rules open in a dialog, where the game's keys do nothing" {
   lesson = first_lesson()
   lesson.tab.click("How to play")

@@ -49,10 +49,16 @@ pub fn make(move: fn(edit Play)) {
   var play = @current else return
   before = copy play.board
   move(edit play)
-  @current = play
-  if play.board != before {
-    @saved.change(it => it.record(play.tree, before, play.board, play.is_solved()))
+  if play.board == before {
+    @current = play
+    return
   }
+
+  // Saving may bring word of another tab's moves. So the move is only shown after that, and gives
+  // way to them if they were on this tree.
+  @saved.change(it => it.record(play.tree, before, play.board, play.is_solved()))
+  @current = play
+  follow_other_tab()
 }
 
 // If the same tree is open in two tabs, each takes up the other's moves.

@@ -61,6 +61,7 @@ pub fn Progress.record(edit self, tree: Tree, before: Board, after: Board, is_so
     identical(self, old self)
   }
 
+  if @board_on(tree, before.trunk.buds()) != before { return }
   @boards[tree.id()] = SavedBoard.of(after)
   if is_solved { @solved.push_unique(tree.id()) }
 }

@@ -1,5 +1,5 @@
 import test_tabs { css, open_tab, role, wait }
-import ./helpers { Sitting, first_lesson, seam_lesson, sit_at }
+import ./helpers { Sitting, bark, first_lesson, seam_lesson, sit_at }
 import ./pins { Pin }
 import ./rules/shelf { Cell }
 import ./rules/sketch
@@ -123,6 +123,15 @@ test "another tab's move ends a drag, and Undo can't take it back" {
   two.drag("B2", -1)
   one.tab.pointer_up()
   expect one.drawn() == ["x#.#..", "##....", "..#.#."] and one.tab.is_disabled("Undo")
+}
+
+test "another tab's move leaves the bark rolled as it was, and the keys where they were" {
+  set_time_limit(120s)
+  (one, two) = (seam_lesson(), seam_lesson())
+  for key in ["a", "right", "down", "right"] { one.tab.press_in(bark, key) }
+  two.tap("A1")
+  expect one.drawn() == ["#.#..x", "#.....", ".#.#.."]
+  expect one.message() == "C2 is open bark."
 }
 
 // Saves a board with its second shelf stretched by one, as another tab would, while this one isn't

@@ -14,6 +14,9 @@ import ./words
 
 const config = site.Config { base: "./", wasm: ["site/src/solver/setter"] }
 
+// A new game has lost the player's place, so only opening a tree may start one.
+claim never uses Play.new except [game.set_puzzle]
+
 view Page() {
   <div class="page dark" class.solved={game.is_solved} on.keydown={toolbar.take_key(event)}>
     <title>"{game.tree.title()} · Shelves Around the Trunk"</title>

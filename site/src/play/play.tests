@@ -61,6 +61,7 @@ test "after any moves, Undo and Redo agree with a plain list of boards" (moves: 
 
     expect play.board == boards[at]
     expect play.can_undo() == (at > 0) and play.can_redo() == (at < boards.size - 1)
+    expect play.roll == before.roll + Int(move == :roll)
 
     // A hint stays for just as long as the board on the screen does.
     if before.hint is not none {

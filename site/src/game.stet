@@ -63,7 +63,7 @@ pub fn make(move: fn(edit Play)) {
 
 // If the same tree is open in two tabs, each takes up the other's moves.
 fn follow_other_tab() {
-  play = @current else return
-  board = @progress.board_on(play.tree, play.puzzle.clues.buds)
-  if board != play.board { @current = Play(play.tree, play.puzzle, board) }
+  var play = @current else return
+  play.take_up(@progress.board_on(play.tree, play.puzzle.clues.buds))
+  @current = play
 }

@@ -115,6 +115,18 @@ fn Play.commit(edit self, board: Board) {
   @history.record(replace(edit @board, board))
 }
 
+// Follows another tab's moves. The steps to undo are forgotten, since they'd erase its work.
+pub fn Play.take_up(edit self, board: Board) {
+  require @puzzle.clues.buds.is_within(board.trunk)
+  claim @board == board and @roll == old @roll and @cursor == old @cursor
+
+  if board == @board { return }
+  @gesture = none
+  @hint = none
+  @history.clear()
+  @board = board
+}
+
 pub fn Play.can_undo(self) -> Bool { @history.can_undo() }
 
 pub fn Play.can_redo(self) -> Bool { @history.can_redo() }

@@ -40,6 +40,15 @@ test "a tap marks the bark, and another rubs the mark out" {
   expect lesson.drawn() == buds
 }
 
+test "a press on a row's number neither marks the bark nor takes hold of a shelf" {
+  lesson = totals_lesson()
+  lesson.point_at(each("A1", "A2"), across: -0.75)
+  lesson.tab.pointer_down()
+  lesson.point_at("A2", across: 0.5)
+  lesson.tab.pointer_up()
+  expect lesson.drawn() == ["...#..", "..#..#", ".#..#."]
+}
+
 test "a touch that's interrupted leaves no trace, and the next one works" {
   lesson = first_lesson()
   (from, to) = (lesson.point("B1"), lesson.point("D1"))

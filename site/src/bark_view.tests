@@ -49,6 +49,26 @@ test "a press on a row's number neither marks the bark nor takes hold of a shelf
   expect lesson.drawn() == ["...#..", "..#..#", ".#..#."]
 }
 
+// The points cross the whole canvas, along a row and down a column, and miss the labels.
+test "the pointer finds a cell wherever bark is drawn, and nowhere else" {
+  set_time_limit(120s)
+  lesson = seam_lesson()
+  idle = lesson.message()
+  points = List.filled_by(37, i => (-0.9 + 0.2 * F64(i), 1.2))
+    + List.filled_by(21, i => (0.2, -0.35 + 0.2 * F64(i)))
+  for (across, down) in points {
+    (x, y) = lesson.point("A1", across: across, down: down)
+    lesson.tab.point_at(bark, x, y)
+    is_bark = lesson.tab.color_at(bark, x, y).a > 0
+    expect (lesson.message() != idle) == is_bark
+    if not is_bark {
+      lesson.tab.pointer_down()
+      lesson.tab.pointer_up()
+      expect lesson.tab.is_disabled("Undo")
+    }
+  }
+}
+
 test "a touch that's interrupted leaves no trace, and the next one works" {
   lesson = first_lesson()
   (from, to) = (lesson.point("B1"), lesson.point("D1"))

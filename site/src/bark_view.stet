@@ -23,8 +23,13 @@ pub view Bark(play: Play) {
     Spot { ..spot, column: spot.column + play.roll }
   }
 
+  // A drag may pass over the rows' numbers, but there's no bark there to press or point at.
+  fn is_in_gutter(event: PointerEvent) -> Bool {
+    event.x < Frame.of(@trunk, event.width, event.height).bark_left()
+  }
+
   fn press(event: PointerEvent) {
-    if event.button != 0 or @pointer is not none { return }
+    if event.button != 0 or @pointer is not none or is_in_gutter(event) { return }
     @pointer = event.id
     @is_keyed = false
     spot = spot_of(event)
@@ -34,8 +39,8 @@ pub view Bark(play: Play) {
   fn follow(event: PointerEvent) {
     if @pointer is some(id) and id != event.id { return }
     @is_keyed = false
-    spot = spot_of(event)
-    game.make((edit it) => it.point_at(spot))
+    (spot, is_away) = (spot_of(event), @pointer is none and is_in_gutter(event))
+    game.make((edit it) => if is_away { it.look_away() } else { it.point_at(spot) })
   }
 
   fn release(event: PointerEvent, is_canceled: Bool = false) {

@@ -49,6 +49,15 @@ test "a press on a row's number neither marks the bark nor takes hold of a shelf
   expect lesson.drawn() == ["...#..", "..#..#", ".#..#."]
 }
 
+test "but a drag that began on the bark carries on over it" {
+  lesson = seam_lesson()
+  lesson.point_at("B2")
+  lesson.tab.pointer_down()
+  lesson.point_at("A2", across: -0.75)
+  lesson.tab.pointer_up()
+  expect lesson.drawn() == [".#.#..", "##...#", "..#.#."]
+}
+
 // The points cross the whole canvas, along a row and down a column, and miss the labels.
 test "the pointer finds a cell wherever bark is drawn, and nowhere else" {
   set_time_limit(120s)

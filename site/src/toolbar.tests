@@ -104,6 +104,20 @@ test "a hint gives its reason and shows where it looks, and only then can make i
   expect lesson.is_solved() and lesson.tab.is_disabled("Hint")
 }
 
+// Holds a key down for long enough that it repeats.
+fn hold(lesson: Sitting, key: Str, repeats: Int) {
+  lesson.tab.key_down(key)
+  for _ in 0..repeats { lesson.tab.key_repeat(key) }
+  lesson.tab.key_up(key)
+}
+
+test "holding H down is one press, which shows one hint and gives no more away" {
+  lesson = totals_lesson()
+  hold(lesson, "h", 9)
+  expect lesson.drawn() == ["...#..", "..#..#", ".#..#."]
+  expect lesson.message().starts_with("The 2 at C2 has to reach right to D2.")
+}
+
 const pink = TestColor { r: 0xff, g: 0x9d, b: 0xe6, a: 255 }
 
 // The cells, or the totals below them, that have a hint's ring around their clue.

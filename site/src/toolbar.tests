@@ -118,6 +118,24 @@ test "holding H down is one press, which shows one hint and gives no more away" 
   expect lesson.message().starts_with("The 2 at C2 has to reach right to D2.")
 }
 
+test "no key makes a move by repeating, unless it's with Shift or Ctrl" {
+  set_time_limit(120s)
+  lesson = totals_lesson()
+  shortcuts = commands.map(command => command.keys).filter(keys => keys.size == 1)
+  for key in shortcuts + ["space", "enter"] {
+    lesson.point_at("A1")
+    lesson.tab.focus(if key == "enter" { css(".tool:last-child") } else { bark })
+    lesson.tab.key_down(key)
+    saved = lesson.tab.stored(:local, "shelves")
+    for _ in 0..3 {
+      lesson.tab.key_repeat(key)
+      expect saved is not none and lesson.tab.stored(:local, "shelves") == saved
+    }
+
+    lesson.tab.key_up(key)
+  }
+}
+
 const pink = TestColor { r: 0xff, g: 0x9d, b: 0xe6, a: 255 }
 
 // The cells, or the totals below them, that have a hint's ring around their clue.

@@ -18,7 +18,10 @@ pub const commands = Action.all.map(id => Command { id, label: id.label, keys: i
 var listener = Listener()
 
 pub fn take_key(event: KeyEvent) {
-  if @listener.press(event, commands) is some(chosen) { perform(chosen) }
+  chosen = @listener.press(event, commands) else return
+
+  // Each hint gives something away, so it takes a press of its own.
+  if not (event.repeat and chosen == :hint) { perform(chosen) }
 }
 
 fn perform(chosen: Action) {

@@ -57,6 +57,33 @@ test "it turns by itself, but for someone who wants less motion it only turns wh
   expect bark_colors(lesson) != stopped
 }
 
+// The first lesson, with a trunk that only turns when it's asked to.
+fn still_lesson() -> Sitting {
+  lesson = first_lesson()
+  lesson.tab.set_reduced_motion(true)
+  wait(200ms)
+  lesson
+}
+
+test "the arrow keys turn it too, by a column at a time" {
+  set_time_limit(120s)
+  lesson = still_lesson()
+
+  // This turns it to column B. The bark goes the way of the arrow, so the left one brings C round.
+  lesson.point_at("B1")
+  lesson.tab.pointer_down()
+  wait(2s)
+  lesson.tab.pointer_up()
+  seen = ["left", "left", "right", "right", "right", "right"].map(key => {
+    lesson.tab.press_in(trunk, key)
+    wait(500ms)
+    rows_facing_us(lesson)
+  })
+
+  (bare, both) = ([false, false], [true, true])
+  expect seen == [bare, [false, true], bare, both, bare, both]
+}
+
 test "night falls on the trunk when its puzzle is solved" {
   lesson = first_lesson()
   by_day = bark_colors(lesson).sum()

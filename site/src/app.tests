@@ -189,6 +189,24 @@ test "the rules open in a dialog, where the game's keys do nothing" {
   expect not lesson.tab.is_visible(role(:dialog)) and lesson.tab.is_visible("Hint")
 }
 
+test "Tab reaches every canvas and every button that a pointer can use" {
+  set_time_limit(120s)
+  lesson = seam_lesson()
+  lesson.tap("A1")
+
+  // The woods' tabs are one stop between them, and the arrows go on from there.
+  controls = ":is(canvas, button:enabled):not([aria-selected=false])"
+  var reached = Set<Text>()
+  for _ in 0..2 * lesson.tab.count(css(controls)) {
+    lesson.tab.press("tab")
+    if lesson.tab.count(css("{controls}:focus")) == 1 {
+      reached.add(lesson.tab.name_of(css(":focus")))
+    }
+  }
+
+  expect reached.size == lesson.tab.count(css(controls))
+}
+
 test "the largest tree fits a phone, with the trunk and every button in view" {
   set_time_limit(120s)
   tab = sit_at("oak-1", 12, 9).tab

@@ -46,6 +46,7 @@ body { background: none }
 .page.solved::before { opacity: 0.3 }
 
 .trunk { grid-area: trunk; width: 100%; height: 100%; min-height: 0; cursor: grab; touch-action: pan-y }
+.trunk:focus-visible { outline-offset: -4px; border-radius: 0.5rem }
 
 .page > header {
   grid-area: header;

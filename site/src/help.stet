@@ -60,7 +60,7 @@ view Controls() {
       <kbd>"Shift"</kbd>
       " with an arrow stretches, and "
       <kbd>"Space"</kbd>
-      " marks."
+      " marks. On the trunk, the left and right arrows turn it."
     </p>
     <shortcuts.Sheet commands={toolbar.commands}/>
   </div>

@@ -36,6 +36,18 @@ pub view TurningTrunk(tree: Tree) {
     @spin.twirl()
   }
 
+  // The bark goes the way of the arrow, as it would follow a pointer.
+  fn take_key(event: KeyEvent) {
+    if event.ctrl or event.alt or event.meta { return }
+    match event.key {
+      "ArrowLeft" => @spin.push(1.0 / F64(@size.0))
+      "ArrowRight" => @spin.push(-1.0 / F64(@size.0))
+      else => return
+    }
+
+    event.prevent_default()
+  }
+
   fn animate(canvas: HTMLCanvasElement) {
     var shown = Scene { look: look_of(tree.wood) }
     texture = bark.texture(shown.look, tree.number)
@@ -65,7 +77,9 @@ pub view TurningTrunk(tree: Tree) {
   <canvas
     class="trunk"
     role="img"
+    tabindex="0"
     aria-label="The {tree.wood.name} trunk, turning to show its {tree.wood.fungus}"
+    on.keydown={take_key(event)}
     on.pointerdown={@pointer = event.id}
     on.pointermove={
       if @pointer == event.id {

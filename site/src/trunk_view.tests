@@ -84,6 +84,17 @@ test "the arrow keys turn it too, by a column at a time" {
   expect seen == [bare, [false, true], bare, both, bare, both]
 }
 
+test "it's let go if the browser takes the pointer away without a word" {
+  lesson = still_lesson()
+  stopped = bark_colors(lesson)
+  lesson.tab.point_at(trunk, 200.0, 300.0)
+  lesson.tab.pointer_down()
+  lesson.tab.fire_event(trunk, "lostpointercapture")
+  lesson.tab.point_at(trunk, 260.0, 300.0)
+  wait(200ms)
+  expect bark_colors(lesson) == stopped
+}
+
 test "night falls on the trunk when its puzzle is solved" {
   lesson = first_lesson()
   by_day = bark_colors(lesson).sum()

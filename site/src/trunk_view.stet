@@ -80,7 +80,7 @@ pub view TurningTrunk(tree: Tree) {
     tabindex="0"
     aria-label="The {tree.wood.name} trunk, turning to show its {tree.wood.fungus}"
     on.keydown={take_key(event)}
-    on.pointerdown={@pointer = event.id}
+    on.pointerdown={if event.button == 0 { @pointer = event.id }}
     on.pointermove={
       if @pointer == event.id {
         @spin.push(-event.dx / (min(event.width, event.height) * 0.25 * tau))
@@ -88,6 +88,7 @@ pub view TurningTrunk(tree: Tree) {
     }
     on.pointerup={@pointer = none}
     on.pointercancel={@pointer = none}
+    on.lostpointercapture={@pointer = none}
     on.mount={await animate(element)}
   ></canvas>
 }

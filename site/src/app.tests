@@ -189,6 +189,13 @@ test "the rules open in a dialog, where the game's keys do nothing" {
   expect not lesson.tab.is_visible(role(:dialog)) and lesson.tab.is_visible("Hint")
 }
 
+test "the rules list the keys in a narrow window too, as on a laptop that's zoomed in" {
+  tab = first_lesson().tab
+  tab.resize(640, 400)
+  tab.click("How to play")
+  expect tab.has_text(role(:dialog), "the arrow keys move") and tab.has_text(role(:dialog), "Redo")
+}
+
 test "Tab reaches every canvas and every button that a pointer can use" {
   set_time_limit(120s)
   lesson = seam_lesson()

@@ -196,6 +196,17 @@ test "the rules list the keys in a narrow window too, as on a laptop that's zoom
   expect tab.has_text(role(:dialog), "the arrow keys move") and tab.has_text(role(:dialog), "Redo")
 }
 
+test "they say all the same things in a window of any size" {
+  set_time_limit(120s)
+  tab = first_lesson().tab
+  tab.click("How to play")
+  in_full = tab.texts(role(:dialog))
+  for (width, height) in [(320, 568), (640, 400), (800, 1200), (1000, 700)] {
+    tab.resize(width, height)
+    expect tab.texts(role(:dialog)) == in_full and not tab.overflows_horizontally(role(:dialog))
+  }
+}
+
 test "Tab reaches every canvas and every button that a pointer can use" {
   set_time_limit(120s)
   lesson = seam_lesson()

@@ -54,14 +54,12 @@ view Controls() {
   <p>
     "Drag a shelf to stretch or shorten it, and point at one to see what it shelters. Tap or brush the bark to mark it as bare. Roll the bark to move the seam."
   </p>
-  <div class="wide-only">
-    <p>
-      "On the bark, the arrow keys move, "
-      <kbd>"Shift"</kbd>
-      " with an arrow stretches, and "
-      <kbd>"Space"</kbd>
-      " marks. On the trunk, the left and right arrows turn it."
-    </p>
-    <shortcuts.Sheet commands={toolbar.commands}/>
-  </div>
+  <p>
+    "On the bark, the arrow keys move, "
+    <kbd>"Shift"</kbd>
+    " with an arrow stretches, and "
+    <kbd>"Space"</kbd>
+    " marks. On the trunk, the left and right arrows turn it."
+  </p>
+  <shortcuts.Sheet commands={toolbar.commands}/>
 }

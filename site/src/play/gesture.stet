@@ -34,9 +34,17 @@ pub type Gesture {
     shelf == @before.trunk.shelves[i] or (@tool is :stretch(grip) and grip.shelf == i)
   }
 
+  // A mark only goes if it's rubbed out, or while a shelf is over it.
+  claim every cell in @before.marks {
+    @board.marks.has(cell) or @board.trunk.is_covered(cell) or @tool == :erase
+  }
+
 // A press on a shelf takes hold of it, and a press on the bark adds or removes marks.
 pub fn Gesture.begin(board: Board, spot: Spot) -> Gesture? {
   claim if result is some(gesture) { gesture.before == board }
+  claim if result is some(gesture) and spot.cell(board.trunk) is some(pressed) {
+    gesture.held_shelf() == board.trunk.shelf_at(pressed)
+  }
 
   cell = try spot.cell(board.trunk)
   if board.trunk.shelf_at(cell) is some(shelf) {
@@ -67,7 +75,7 @@ pub fn Gesture.held_shelf(self) -> Size? {
 }
 
 pub fn Gesture.move_to(edit self, spot: Spot) {
-  claim @before == old @before
+  claim @before == old @before and @held_shelf() == old @held_shelf()
 
   match copy @tool {
     :stretch(grip) => if spot.column != @last.column { @pull(grip, spot.column - grip.root_column) }
@@ -95,6 +103,8 @@ fn Gesture.pull(edit self, grip: Grip, offset: Int) {
 }
 
 fn Gesture.brush(edit self, spot: Spot) {
+  proved require @tool is :mark | :erase
+
   if spot.cell(@board.trunk) is some(cell) { @board.set_mark(cell, @tool == :mark) }
 }
 

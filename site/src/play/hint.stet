@@ -98,6 +98,21 @@ fn opens_the_way(step: Step, board: Board, clues: Clues) -> Bool {
   next_steps(after, clues).any(later => later is :grow(_, _, _))
 }
 
+spec fn Hint.moves(self, end: End) -> Bool {
+  match self {
+    :too_long(named) | :next(:grow(named, _, _)) => named == end
+    else => false
+  }
+}
+
+spec fn Hint.marks(self, cell: Cell) -> Bool {
+  match self {
+    :next(:clear(named, _)) => named == cell
+    :full(_, named) => named.has(cell)
+    else => false
+  }
+}
+
 pub fn Hint.followed(self, board: Board, puzzle: Puzzle) -> Board {
   claim result.trunk.has_roots_of(board.trunk)
 
@@ -113,6 +128,18 @@ pub fn Hint.followed(self, board: Board, puzzle: Puzzle) -> Board {
   }
 
   claim if @is_right_for(board, puzzle) { result != board }
+
+  // It makes no other move, so it neither gives more away nor takes back any more of the player's.
+  claim every end: End {
+    if end.shelf < board.trunk.shelves.size and not @moves(end) {
+      result.trunk.reach(end) == board.trunk.reach(end)
+    }
+  }
+
+  claim every cell in result.marks { board.marks.has(cell) or @marks(cell) }
+  claim every cell in board.marks {
+    result.marks.has(cell) or result.trunk.is_covered(cell) or self == :wrong_mark(cell)
+  }
 
   // It never brings a mistake to a board that had none.
   claim if @is_right_for(board, puzzle) and board.leads_to(puzzle.answer) {

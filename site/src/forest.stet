@@ -62,7 +62,10 @@ pub fn Tree.title(self) -> Text {
 fn answer_on(tree: Tree) -> Trunk {
   recipe = recipe_for(tree.wood) else return lessons.all[tree.number - 1].trunk()
   var trunk = Trunk(recipe.height, recipe.girth)
-  for shelf in setter.set_shelves(recipe, tree.number) { trunk.add(shelf) }
+  for shelf in setter.set_shelves(recipe, tree.number) {
+    if not trunk.add(shelf) { panic("the setter gave a shelf that doesn't fit") }
+  }
+
   trunk
 }
 

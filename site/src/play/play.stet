@@ -159,7 +159,7 @@ pub fn Play.take_hint(edit self) {
   if @hint is some(hint) {
     @commit(hint.followed(@board, @puzzle))
   } else if not @is_solved() {
-    @hint = hint_for(@board, @puzzle)
+    @hint = hint_for(@board, @puzzle) else panic("an unsolved board has no hint")
   }
 }
 

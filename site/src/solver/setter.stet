@@ -123,5 +123,6 @@ fn move_root(edit trunk: Trunk, index: Size, left: Int) {
   shelf = copy trunk.shelves[index]
   column = column_at(shelf.tip(:left, trunk.girth), :right, left, trunk.girth)
   trunk.remove(index)
-  trunk.add(Shelf { root: Cell { ..shelf.root, column }, left, right: shelf.width() - 1 - left })
+  moved = Shelf { root: Cell { ..shelf.root, column }, left, right: shelf.width() - 1 - left }
+  if not trunk.add(moved) { panic("a shelf doesn't fit in its own cells") }
 }

@@ -1,6 +1,7 @@
 // Whether the page fits its window.
-import test_tabs { css }
-import ./helpers { sit_at }
+import random
+import test_tabs { BoundingBox, css, open_blank_tab, wait }
+import ./helpers { Sitting, bark, sit_at }
 
 with test_tabs
 
@@ -12,4 +13,111 @@ test "the largest tree and its tools are in sight on a short phone, upright or o
   for box in tab.bounding_boxes(css(".bark, .message, .tool")) {
     expect box.y + box.height <= F64(height)
   }
+}
+
+type Screen = (Int, Int)
+
+fn is_inside(box: BoundingBox, screen: Screen) -> Bool {
+  box.x >= 0.0
+    and box.y >= 0.0
+    and box.x + box.width <= F64(screen.0)
+    and box.y + box.height <= F64(screen.1)
+}
+
+// Nothing scrolls, overlaps, is cut off or is too small to press. Returns where the bark is.
+fn expect_fit(sitting: Sitting, screen: Screen) -> BoundingBox {
+  tab = sitting.tab
+  expect is_inside(tab.bounding_box(css(".page")), screen)
+  expect not tab.overflows_horizontally(css("html, h1, h2, button, [role=tablist], .message"))
+  parts = tab.bounding_boxes(css("h1, h2, canvas, button, .advice, .message p"))
+  for i, part in parts {
+    expect is_inside(part, screen) and not parts[..i].any(other => other.overlaps(part))
+  }
+
+  expect tab.bounding_boxes(css(".tool")).all(tool => tool.height >= 44.0)
+  (trunk, box) = (tab.bounding_box(css(".trunk")), tab.bounding_box(bark))
+  expect trunk.width >= 60.0 and trunk.height >= 60.0
+  expect box.width / (F64(sitting.girth) + 1.5) >= 24.0
+  expect box.height / (F64(sitting.height) + 1.3) >= 24.0
+  box
+}
+
+test "a tree fits a short screen all the way to its end, and its bark stays where it began" {
+  set_time_limit(300s)
+  (tree, girth, height) = each(("hazel-4", 6, 3), ("birch-1", 6, 4), ("oak-1", 12, 9))
+  screen = each((360, 550), (375, 553), (660, 370), (844, 390), (1280, 560))
+  sitting = sit_at(tree, girth, height)
+  sitting.tab.resize(screen.0, screen.1)
+  began = expect_fit(sitting, screen)
+  while not sitting.is_solved() {
+    sitting.tab.press("h")
+    expect expect_fit(sitting, screen) == began
+  }
+
+  expect sitting.tab.is_visible("On to the next")
+}
+
+// The least windows that have to fit, those on each side of a change of layout, and some at random.
+fn screens() -> List<Screen> {
+  var all = List<Screen>(), rng = random.new(1)
+  for width in [360, 659, 660, 704, 705, 1056, 1057, 1201] {
+    for height in [370, 550, 607, 608, 655, 656, 800, 1200] { all.push((width, height)) }
+  }
+
+  for _ in 0..30 { all.push((360 + rng.below(1000), 370 + rng.below(500))) }
+  all.filter(((width, height)) => width >= 660 or height >= 550)
+}
+
+// A finger gets larger buttons and larger words than a mouse does.
+fn sit_with(has_touch: Bool, tree: Str, girth: Int, height: Int) -> Sitting {
+  tab = open_blank_tab()
+  if has_touch { tab.add_touch_screen() }
+  tab.visit("/?tree={tree}")
+  tab.set_frame_rate(10)
+  wait(200ms)
+  Sitting { tab, girth, height }
+}
+
+fn bark_on_each_screen(sitting: Sitting) -> List<BoundingBox> {
+  screens().map(screen => {
+    sitting.tab.resize(screen.0, screen.1)
+    expect_fit(sitting, screen)
+  })
+}
+
+test "the largest tree fits any window that's large enough, however many trees are solved" {
+  set_time_limit(300s)
+  oak = sit_with(each(false, true), "oak-9999", 12, 9)
+  solved = ["birch", "beech", "pine", "oak"].flat_map(
+    wood => List.filled_by(100, i => "\"{wood}-{9999 - i}\"")
+  )
+  oak.tab.store(:local, "shelves", `{"solved":["hazel-1",` + solved.join(",") + "]}")
+  expect oak.tab.is_visible("Solved")
+  _ = bark_on_each_screen(oak)
+}
+
+test "so does the longest kind of hint, which doesn't move the bark" {
+  set_time_limit(300s)
+  birch = sit_with(each(false, true), "birch-6", 6, 4)
+  began = bark_on_each_screen(birch)
+  for _ in 0..11 { birch.tab.press("h") }
+  expect birch.message()
+    == "E3 is bare. If the 2 at C3 reached left to there, the 2 at F2 couldn't shelter 2 shelves. If the 2 at C3 reached right to there, the 3 at D1 couldn't shelter 3 shelves."
+  expect bark_on_each_screen(birch) == began
+}
+
+test "so do the lessons with the longest advice and the longest title, before and after a win" {
+  set_time_limit(300s)
+  (tree, girth) = each(("hazel-2", 5), ("hazel-4", 6))
+  lesson = sit_with(each(false, true), tree, girth, 3)
+  began = bark_on_each_screen(lesson)
+  while not lesson.is_solved() { lesson.tab.press("h") }
+  expect bark_on_each_screen(lesson) == began
+}
+
+test "a desktop's window keeps the trunk and the bark where they've always been" {
+  tab = sit_at("hazel-4", 6, 3).tab
+  boxes = tab.bounding_boxes(css("canvas, .message"))
+  expect boxes.map(box => [box.x, box.y, box.width, box.height].map(it => it.to_fixed(0)).join(" "))
+    == ["0 0 427 800", "463 224 780 447", "459 692 789 60"]
 }

@@ -21,7 +21,6 @@ body { background: none }
   display: grid;
   grid-template: "trunk header" auto "trunk main" minmax(0, 1fr) / minmax(0, 1fr) minmax(0, 2fr);
   height: 100dvh;
-  min-height: 38rem;
   color: var(--cream);
   background: var(--night);
   isolation: isolate;
@@ -67,6 +66,10 @@ main { grid-area: main; padding: 0 2rem 1rem }
 [role="tab"] { flex: 1; flex-direction: column; gap: 0; height: auto; padding: 0.4rem 0.1rem; line-height: 1.3 }
 [role="tab"] small { font-size: 0.75rem; font-weight: 400 }
 
+/* The counts of solved trees only show where all five would fit. */
+[role="tablist"] { container-type: inline-size }
+@container (width <= 37rem) { [role="tab"] .wide-only { display: none } }
+
 .heading { display: flex; align-items: center; justify-content: center; gap: 0.5rem; padding-top: 0.6rem }
 
 .heading h2 {
@@ -79,6 +82,7 @@ main { grid-area: main; padding: 0 2rem 1rem }
   font: 600 1.25rem var(--font-heading);
 }
 
+.heading > button, .heading .badge { flex: none }
 .heading .badge { font-family: var(--font-sans) }
 
 .advice { max-width: 36rem; margin: 0.5rem auto 0; font-size: 1.1rem; text-align: center; text-wrap: balance }
@@ -99,7 +103,8 @@ main { grid-area: main; padding: 0 2rem 1rem }
 
 .growing { display: flex; align-items: center; gap: 0.6rem; color: var(--faint) }
 
-/* Its height is fixed, so that the bark doesn't move under the pointer when its words change. */
+/* Its size is fixed, so that the bark doesn't move under the pointer when its words change. At each
+   width, it has room for the longest hint. */
 .message { display: flex; flex: none; align-items: center; justify-content: center; gap: 1rem; height: 3.75rem }
 .message p { margin: 0; color: var(--faint); text-align: center; text-wrap: balance }
 .message .triumph { font: italic 1.35rem var(--font-heading); color: #d7ffaa }
@@ -109,7 +114,7 @@ main { grid-area: main; padding: 0 2rem 1rem }
 .bark:focus-visible { outline-offset: 0; border-radius: 0.5rem }
 
 .toolbar { display: flex; flex: none; justify-content: center; gap: 0.4rem }
-.tool { min-width: 5.75rem }
+.tool { min-width: 5.75rem; min-height: 44px }
 
 .help { width: 36rem; background: #18231b; color: var(--cream) }
 .help header { display: flex; align-items: center; justify-content: space-between }
@@ -120,11 +125,34 @@ main { grid-area: main; padding: 0 2rem 1rem }
 .help .met { background: #2c6e3f }
 .help .over { background: #c4302b }
 
+/* A mouse in a large window gets slimmer tools, whose clear edges still take a press. */
+@media (width > 75rem) and (height >= 50rem) and (not (pointer: coarse)) {
+  .toolbar .tool {
+    margin-block: -6px;
+    border-block: 6px solid transparent;
+    border-radius: var(--radius) / calc(var(--radius) + 6px);
+    background-clip: padding-box;
+  }
+}
+
+@media (width <= 75rem) {
+  .message { height: 5.25rem; line-height: 1.2 }
+}
+
+@media (width <= 66rem), (height < 38rem) {
+  .toolbar { gap: 0.2rem }
+  .tool { flex: 1; flex-direction: column; gap: 0.1rem; min-width: 0; height: auto; padding: 0.35rem 0; font-size: 0.72rem }
+
+  /* A long title may take two lines once it has its badge, and that mustn't move the bark. */
+  .heading { flex: none; gap: 0; height: 2.75rem; padding-top: 0 }
+  .heading h2 { font-size: clamp(1rem, 4.5vw, 1.25rem); line-height: 1.05; text-align: center }
+}
+
 /* In an upright window, the trunk turns beside the title, and the puzzle has the whole width. */
-@media (max-width: 44rem), (max-aspect-ratio: 1) {
+@media (width < 41.25rem), (height >= 38rem) and ((width <= 44rem) or (aspect-ratio <= 1)) {
   .page {
     grid-template: "header trunk" clamp(7.5rem, 100dvh - 39rem, 26dvh) "main main" 1fr / minmax(0, 1fr) minmax(0, 1fr);
-    min-height: 41rem;
+    min-height: 34rem;
   }
 
   .page::before {
@@ -137,20 +165,65 @@ main { grid-area: main; padding: 0 2rem 1rem }
 
   .page > header { flex-direction: column; align-items: start; justify-content: center; gap: 0.3rem; padding: 0 0 0 1rem }
   .page > header > button { margin-left: -0.6rem }
-  h1 { font-size: clamp(2rem, 7vw, 3.5rem); line-height: 1.05 }
+  h1 { font-size: clamp(2rem, min(7vw, 5.5dvh), 3.5rem); line-height: 1.05 }
   h1 small { display: block; font-size: 0.6em }
   main { padding: 0 0.4rem 0.6rem }
   .advice { font-size: 1rem }
-  .heading { padding-top: 0.2rem }
 
   /* Rows are taller than columns are wide, if that gives a finger more to aim at. */
   .bark { height: min(100cqh, max(var(--cell), min(var(--cell) * 1.3, 2.8rem)) * var(--down)) }
 
-  .message { height: 4.25rem; padding: 0 0.5rem; font-size: 0.875rem; line-height: 1.2 }
+  .message { gap: 0.5rem; padding: 0 0.5rem; font-size: 0.875rem }
   .message .triumph { font-size: 1.1rem }
+
+  /* If it's short too, the title, the rules and the trunk share one strip. */
+  @media (height < 41rem) {
+    .page { grid-template: "header trunk" 4rem "main main" 1fr / minmax(0, 1fr) 5.5rem }
+    .page > header { flex-direction: row; align-items: center; justify-content: space-between; gap: 0 }
+    h1 { font-size: 1.6rem }
+
+    .page::before {
+      bottom: calc(100% - 7rem);
+      background: radial-gradient(ellipse 45% 100% at 88% 0, #9db56e, #41643f 45%, var(--night));
+    }
+  }
 }
 
-@media (max-width: 66rem) {
-  .toolbar { gap: 0.2rem }
-  .tool { flex: 1; flex-direction: column; gap: 0.1rem; min-width: 0; height: auto; padding: 0.35rem 0; font-size: 0.72rem }
+/* In a short window on its side, the message and the tools stand beside the bark. */
+@media (width >= 41.25rem) and (height < 38rem) {
+  .page {
+    grid-template: "header main" auto "trunk main" minmax(0, 1fr) / max(7rem, 40vw - 15rem) minmax(0, 1fr);
+    min-height: 22rem;
+  }
+
+  .page::before {
+    right: auto;
+    width: max(11rem, 48vw - 15rem);
+    background: radial-gradient(ellipse 100% 75% at 0 35%, #7b965a, #35553a 45%, var(--night));
+  }
+
+  .page > header { flex-direction: column; padding: 0.5rem 0 0 }
+  .page > header > button { gap: 0.3rem; padding: 0 0.3rem; font-size: 0.8rem }
+  h1 { font-size: 1.4rem; line-height: 1.05; text-align: center }
+  h1 small { display: block; font-size: 0.6em }
+  .trunk { mask-image: linear-gradient(transparent, black 1rem) }
+  main { padding: 0 0.4rem 0.4rem 0 }
+
+  .puzzle {
+    display: grid;
+    grid-template:
+      "heading heading" auto
+      "advice message" auto
+      "table message" minmax(0, 1fr)
+      "table toolbar" auto
+      / minmax(0, 1fr) clamp(12.75rem, 26vw, 19rem);
+    column-gap: 0.4rem;
+  }
+
+  .heading { grid-area: heading }
+  .advice { grid-area: advice; margin-top: 0; font-size: 0.875rem; line-height: 1.25 }
+  .table { grid-area: table }
+  .message { grid-area: message; flex-direction: column; gap: 0.25rem; height: auto; contain: size; font-size: clamp(0.875rem, 1.7vw, 1rem) }
+  .message .triumph { font-size: 1.1rem }
+  .toolbar { grid-area: toolbar; display: grid; grid: auto auto / auto-flow minmax(0, 1fr) }
 }

@@ -23,6 +23,9 @@ pub fn totals_lesson() -> Sitting { sit_at("hazel-3", 6, 3) }
 // The answer is `.o.o==`, `=o...=` and `..o.o.`.
 pub fn seam_lesson() -> Sitting { sit_at("hazel-4", 6, 3) }
 
+// The answer is `.=o=.o`, `...==o`, `..=o==` and `.=o=.o`, and columns A and D have totals of 0 and 4.
+pub fn first_birch() -> Sitting { sit_at("birch-1", 6, 4) }
+
 // A point of a cell such as "B1", given in cells from its top left corner.
 pub fn Sitting.point(self, cell: Str, across: F64 = 0.5, down: F64 = 0.5) -> (F64, F64) {
   box = @tab.bounding_box(bark)
@@ -87,3 +90,13 @@ pub fn Sitting.is_solved(self) -> Bool {
 }
 
 pub fn Sitting.message(self) -> Text { @tab.texts(css(".message p")).join("") }
+
+// The lines that a screen reader reads out when they change.
+pub fn Sitting.spoken(self) -> List<Text> {
+  @tab.texts(css(".page :is([role=status], [aria-live])")).filter(line => not line.is_empty())
+}
+
+// Presses keys on the bark, such as "right shift+left". The first arrow puts the cursor on A1.
+pub fn Sitting.press(self, keys: Str) {
+  for key in keys.words() { @tab.press_in(bark, key) }
+}

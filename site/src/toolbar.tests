@@ -1,5 +1,5 @@
 import test_tabs { TestColor, css, wait }
-import ./helpers { Sitting, bark, first_lesson, seam_lesson, totals_lesson }
+import ./helpers { Sitting, bark, first_birch, first_lesson, seam_lesson, totals_lesson }
 
 with test_tabs
 
@@ -205,4 +205,21 @@ test "it goes as soon as a drag moves a shelf, since it may no longer be true" {
   expect lesson.message() == "The 1 at F1 reaches too far left. Draw it back from E1."
   lesson.point_at("F1")
   expect lesson.message() == "The 1 at F1 shelters 1 shelf."
+}
+
+const birch_hint =
+  "The 0 at C4 has to reach right to D4. Otherwise column D couldn't have 4 shelves."
+
+test "Escape on the bark puts a hint away" {
+  birch = first_birch()
+  birch.press("right h escape")
+  expect birch.message() == "A1 is open bark. Column A needs 0 shelves, and has 0."
+}
+
+test "the arrows leave a hint in sight, and tell a screen reader of the cell" {
+  birch = first_birch()
+  birch.press("right h")
+  expect birch.spoken() == [birch_hint]
+  birch.press("right")
+  expect birch.message() == birch_hint and birch.spoken().has("B1 is open bark.")
 }

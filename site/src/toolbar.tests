@@ -223,3 +223,38 @@ test "the arrows leave a hint in sight, and tell a screen reader of the cell" {
   birch.press("right")
   expect birch.message() == birch_hint and birch.spoken().has("B1 is open bark.")
 }
+
+test "wherever H asks for a hint, Escape leaves the page just as it was before" {
+  set_time_limit(120s)
+  birch = first_birch()
+  birch.press("right space down space ctrl+z")
+  (screen, saved) = (birch.tab.screen(), birch.tab.stored(:local, "shelves"))
+
+  // This goes past the last stop, where nothing has the focus, and round again.
+  for _ in 0..20 {
+    birch.tab.press("tab")
+    birch.tab.press("h")
+    expect birch.message() == birch_hint
+    birch.tab.press("escape")
+    expect birch.tab.screen() == screen and birch.tab.stored(:local, "shelves") == saved
+  }
+}
+
+// What a screen reader is told at each step of a walk from A1 over all of a birch, and back.
+fn walk(birch: Sitting) -> List<List<Text>> {
+  keys = ["down", "down", "down", "up up up"].flat_map(turn => List.filled(6, "right") + [turn])
+  keys.map(key => {
+    birch.press(key)
+    birch.spoken()
+  })
+}
+
+test "a screen reader is told the same of every cell, with a hint or without" {
+  set_time_limit(120s)
+  birch = first_birch()
+  birch.press("right space right right shift+right left left left")
+  usual = walk(birch)
+  birch.press("h")
+  hint = birch.message()
+  expect walk(birch) == usual.map(lines => lines + [hint])
+}

@@ -8,7 +8,7 @@ import ./game
 import ./help { Help }
 import ./hint_words
 import ./play/play { Play }
-import ./toolbar { Toolbar }
+import ./toolbar { PutHintAway, Toolbar }
 import ./trunk_view { TurningTrunk }
 import ./words
 
@@ -93,6 +93,7 @@ view Message() {
     <p role="status" class.triumph={game.is_solved} class.hint={game.current?.hint is not none}>
       if game.current is some(play) { {message_for(play)} }
     </p>
+    <PutHintAway/>
     if game.is_solved and game.tree.next() is some(next) {
       <button class="primary" on.click={game.open(next)}>
         "On to the next" <Icon name={icons.arrow_right}/>

@@ -18,6 +18,21 @@ pub view Bark(play: Play) {
   // Only the pointer that went down first is followed, so a stray finger does no harm.
   var pointer: Int? = none
 
+  // A hint fills the status line. So once the keys move on from it, a screen reader is told of the
+  // cursor by a line of its own.
+  var has_moved_since_hint = false
+
+  task forget_move {
+    run while play.hint is none
+
+    @has_moved_since_hint = false
+  }
+
+  fn move_cursor(down: Int = 0, across: Int = 0) {
+    game.make((edit it) => it.move_cursor(down: down, across: across))
+    @has_moved_since_hint = game.current?.hint is not none
+  }
+
   fn spot_of(event: PointerEvent) -> Spot {
     spot = Frame.of(@trunk, event.width, event.height).spot_at(event.x, event.y)
     Spot { ..spot, column: spot.column + play.roll }
@@ -54,10 +69,10 @@ pub view Bark(play: Play) {
     match event.key {
       "ArrowLeft" if event.shift => game.make((edit it) => it.nudge(:left))
       "ArrowRight" if event.shift => game.make((edit it) => it.nudge(:right))
-      "ArrowLeft" => game.make((edit it) => it.move_cursor(across: -1))
-      "ArrowRight" => game.make((edit it) => it.move_cursor(across: 1))
-      "ArrowUp" => game.make((edit it) => it.move_cursor(down: -1))
-      "ArrowDown" => game.make((edit it) => it.move_cursor(down: 1))
+      "ArrowLeft" => move_cursor(across: -1)
+      "ArrowRight" => move_cursor(across: 1)
+      "ArrowUp" => move_cursor(down: -1)
+      "ArrowDown" => move_cursor(down: 1)
       " " => if not event.repeat { game.make((edit it) => it.toggle_mark()) }
       "Escape" => game.make((edit it) => it.cancel())
       else => return
@@ -99,6 +114,9 @@ pub view Bark(play: Play) {
     on.mount={await keep_painted(element)}
   ></canvas>
   <ClueList play={play}/>
+  <p class="sr-only" aria-live="polite" aria-atomic="true">
+    if @has_moved_since_hint { {words.commentary(play) else ""} }
+  </p>
 }
 
 // The clues in words, for a screen reader.

@@ -4,13 +4,14 @@ import widgets/shortcuts { Command, Listener }
 import ./game
 import ./play/play { Play }
 
-pub table Action | label: Str   | keys: Str {
-  roll_left      | "Roll left"  | "a"
-  roll_right     | "Roll right" | "d"
-  undo           | "Undo"       | "mod+z"
-  redo           | "Redo"       | "mod+shift+z"
-  start_over     | "Start over" | ""
-  hint           | "Hint"       | "h"
+pub table Action | label: Str          | keys: Str {
+  roll_left      | "Roll left"         | "a"
+  roll_right     | "Roll right"        | "d"
+  undo           | "Undo"              | "mod+z"
+  redo           | "Redo"              | "mod+shift+z"
+  start_over     | "Start over"        | ""
+  hint           | "Hint"              | "h"
+  put_hint_away  | "Put the hint away" | "escape"
 }
 
 pub const commands = Action.all.map(id => Command { id, label: id.label, keys: id.keys })
@@ -20,8 +21,9 @@ var listener = Listener()
 pub fn take_key(event: KeyEvent) {
   chosen = @listener.press(event, commands) else return
 
-  // Each hint gives something away, so it takes a press of its own.
-  if not (event.repeat and chosen == :hint) { perform(chosen) }
+  // Each hint gives something away, so it takes a press of its own. So does putting one away, since
+  // Escape may still be held from closing a dialog.
+  if not (event.repeat and chosen is :hint | :put_hint_away) { perform(chosen) }
 }
 
 fn perform(chosen: Action) {
@@ -30,6 +32,7 @@ fn perform(chosen: Action) {
     :redo => play.redo()
     :start_over => play.start_over()
     :hint => play.take_hint()
+    :put_hint_away => play.put_hint_away()
     :roll_left => play.roll_by(1)
     :roll_right => play.roll_by(-1)
   })
@@ -41,6 +44,7 @@ fn is_possible(chosen: Action, play: Play) -> Bool {
     :redo => play.can_redo()
     :start_over => not play.is_untouched()
     :hint => not play.is_solved()
+    :put_hint_away => play.hint is not none
     :roll_left | :roll_right => true
   }
 }
@@ -54,6 +58,17 @@ pub view Toolbar() {
     <Tool does={:start_over}><Icon name={icons.eraser}/></Tool>
     <Tool does={:hint}><Icon name={icons.lightbulb}/></Tool>
   </div>
+}
+
+// This goes beside a hint's words.
+pub view PutHintAway() {
+  does = Action.put_hint_away
+
+  if game.current is some(play) and is_possible(does, play) {
+    <button class="ghost icon" aria-label={does.label} on.click={perform(does)}>
+      <Icon name={icons.x}/>
+    </button>
+  }
 }
 
 view Tool(does: Action, children: view()) {

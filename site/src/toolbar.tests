@@ -1,4 +1,4 @@
-import test_tabs { TestColor, css, wait }
+import test_tabs { TestColor, css, role, wait }
 import ./helpers { Sitting, bark, first_birch, first_lesson, seam_lesson, totals_lesson }
 
 with test_tabs
@@ -257,4 +257,66 @@ test "a screen reader is told the same of every cell, with a hint or without" {
   birch.press("h")
   hint = birch.message()
   expect walk(birch) == usual.map(lines => lines + [hint])
+}
+
+// Whether birch-1's first hint has its ring round column D's total, and its box round D4.
+fn outlines(birch: Sitting) -> List<Bool> {
+  [ringed(birch, ["D5"]) == ["D5"], birch.color("D4", down: 0.02) == pink]
+}
+
+test "a hint that's put away leaves no trace, and the next press only shows it again" {
+  set_time_limit(120s)
+  birch = first_birch()
+  (tab, idle) = (birch.tab, birch.message())
+  expect not tab.is_visible("Put the hint away")
+  tab.click("Hint")
+  expect birch.message() == birch_hint and outlines(birch) == [true, true]
+  expect tab.is_focused("Do it") and tab.is_visible("Put the hint away")
+  if each(true, false) { tab.press("escape") } else { tab.click("Put the hint away") }
+  expect birch.message() == idle and outlines(birch) == [false, false]
+  expect tab.is_disabled("Undo") and not tab.is_visible("Put the hint away")
+
+  tab.click("Hint")
+  expect birch.message() == birch_hint
+  expect tab.has_text(css(".table ul"), "The 0 at C4 shelters 0 shelves.")
+}
+
+test "the keys still work once the button that had the focus has gone with its hint" {
+  birch = first_birch()
+  birch.press("h")
+  birch.tab.press_in("Put the hint away", "enter")
+  expect birch.tab.count(css("main :focus")) == 1
+  birch.tab.press("h")
+  expect birch.message() == birch_hint
+}
+
+test "in a dialog, Escape only closes the dialog, even if it's held" {
+  birch = first_birch()
+  birch.press("right h right")
+  birch.tab.click("How to play")
+  expect birch.tab.has_text(role(:dialog), "Put the hint away")
+  hold(birch, "escape", each(0, 3))
+  expect not birch.tab.is_visible(role(:dialog)) and birch.message() == birch_hint
+  birch.tab.click("Do it")
+  expect birch.tab.has_text(css(".table ul"), "The 0 at C4 spans C to D")
+}
+
+test "a new hint is read out alone, though the keys moved during the last one" {
+  birch = first_birch()
+  birch.press("right h right escape")
+  expect birch.spoken() == ["B1 is open bark."]
+  birch.press("h")
+  expect birch.spoken() == [birch_hint]
+}
+
+test "Escape drops a drag and puts a hint away at once" {
+  birch = first_birch()
+  birch.press("h")
+  birch.point_at("C1")
+  birch.tab.pointer_down()
+  expect birch.message() == birch_hint
+  birch.tab.press("escape")
+  birch.point_at("D1")
+  birch.tab.pointer_up()
+  expect birch.tab.is_visible("Hint") and birch.tab.is_disabled("Undo")
 }

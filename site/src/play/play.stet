@@ -163,6 +163,12 @@ pub fn Play.take_hint(edit self) {
   }
 }
 
+pub fn Play.put_hint_away(edit self) {
+  claim @hint is none and @board == old @board and identical(@history, old @history)
+
+  @hint = none
+}
+
 // Rolling moves the seam, so that a shelf that crosses it can be seen whole.
 pub fn Play.roll_by(edit self, columns: Int) {
   // A drag can't go on, since the pointer is now over another column.
@@ -174,7 +180,7 @@ pub fn Play.roll_by(edit self, columns: Int) {
 
 // Moves the cursor by keys. It goes round the trunk, and stops at the top and the bottom.
 pub fn Play.move_cursor(edit self, down: Int = 0, across: Int = 0) {
-  claim @gesture is none and @board == old @board
+  claim @gesture is none and @board == old @board and @hint == old @hint
 
   trunk = @board.trunk
   spot = match @cursor {

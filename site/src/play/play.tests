@@ -14,6 +14,7 @@ type Move =
   | toggle_mark
   | ask_for_hint
   | follow_hint
+  | put_hint_away
   | solve
   | start_over
   | undo
@@ -33,6 +34,7 @@ fn make(edit play: Play, move: Move) {
       if play.hint is none { play.take_hint() }
       play.take_hint()
     }
+    :put_hint_away => play.put_hint_away()
     :solve => play.commit(Board(play.puzzle.answer))
     :start_over => play.start_over()
     :undo => play.undo()
@@ -63,8 +65,10 @@ test "after any moves, Undo and Redo agree with a plain list of boards" (moves: 
     expect play.can_undo() == (at > 0) and play.can_redo() == (at < boards.size - 1)
     expect play.roll == before.roll + Int(move == :roll)
 
-    // A hint stays for just as long as the board on the screen does.
-    if before.hint is not none {
+    // Unless it's put away, a hint stays for just as long as the board on the screen does.
+    if move == :put_hint_away {
+      expect play.hint is none and play.shown() == before.shown()
+    } else if before.hint is not none {
       expect play.hint == if play.shown() == before.shown() { before.hint } else { none }
     }
   }

@@ -1,5 +1,5 @@
 import test_tabs { TestColor, css, wait }
-import ./helpers { Sitting, bark, first_lesson, seam_lesson, sit_at, totals_lesson }
+import ./helpers { Sitting, bark, first_birch, first_lesson, seam_lesson, sit_at, totals_lesson }
 
 with test_tabs
 
@@ -180,6 +180,18 @@ test "a shelf that's pulled against its neighbor stops, and the page says why" {
   lesson.point_at("F1")
   expect lesson.drawn() == [".###.#", ".#.#.#"]
   expect lesson.message().starts_with("There's no more room.")
+}
+
+const no_room = "There's no more room. Shelves in a row never touch, and none can ring the trunk."
+
+test "so does a shelf that's stretched by the keys, until the cursor moves" {
+  birch = first_birch()
+  birch.press("right right right shift+right shift+right")
+  expect birch.message() == no_room
+  birch.press("left")
+  expect birch.message() == "The 3 at C1 spans C to D, and shelters 2 shelves."
+  birch.tab.click("Undo")
+  expect birch.tab.is_disabled("Undo") and birch.tab.is_disabled("Start over")
 }
 
 test "a drag is dropped if the browser takes the pointer away without a word" {

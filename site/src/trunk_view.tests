@@ -84,6 +84,16 @@ test "the arrow keys turn it too, by a column at a time" {
   expect seen == [bare, [false, true], bare, both, bare, both]
 }
 
+test "a shelf that's stretched by the keys comes round too" {
+  lesson = still_lesson()
+  expect rows_facing_us(lesson) == [true, true]
+
+  // This stretches F1 to D1, so its middle is in column E, which is bare in the second row.
+  lesson.press("right left shift+left shift+left")
+  wait(2s)
+  expect rows_facing_us(lesson) == [true, false]
+}
+
 test "it's let go if the browser takes the pointer away without a word" {
   lesson = still_lesson()
   stopped = bark_colors(lesson)

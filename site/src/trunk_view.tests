@@ -94,6 +94,26 @@ test "a shelf that's stretched by the keys comes round too" {
   expect rows_facing_us(lesson) == [true, false]
 }
 
+test "whatever the keys do to a shelf, the trunk turns just where holding that shelf turns it" {
+  set_time_limit(120s)
+  lesson = still_lesson()
+  lesson.point_at("F1")
+
+  // These stretch it, stretch it further, are refused, and shorten it.
+  for (key, tip) in [("left", "E1"), ("left", "D1"), ("left", "D1"), ("right", "E1")] {
+    lesson.tab.press_in(trunk, "left")
+    lesson.press("shift+{key}")
+    wait(2s)
+    by_keys = bark_colors(lesson)
+    lesson.tab.press_in(trunk, "left")
+    lesson.point_at(tip)
+    lesson.tab.pointer_down()
+    wait(2s)
+    lesson.tab.pointer_up()
+    expect by_keys == bark_colors(lesson)
+  }
+}
+
 test "it's let go if the browser takes the pointer away without a word" {
   lesson = still_lesson()
   stopped = bark_colors(lesson)

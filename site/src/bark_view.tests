@@ -194,6 +194,31 @@ test "so does a shelf that's stretched by the keys, until the cursor moves" {
   expect birch.tab.is_disabled("Undo") and birch.tab.is_disabled("Start over")
 }
 
+test "a refused stretch puts a hint away, and leaves what's saved and the steps to redo" {
+  birch = first_birch()
+  birch.press("right space right right shift+right down space ctrl+z up h")
+  saved = birch.tab.stored(:local, "shelves")
+  expect birch.tab.is_visible("Do it")
+  birch.press("shift+right")
+  expect birch.spoken() == [no_room] and birch.tab.is_visible("Hint")
+  expect birch.tab.stored(:local, "shelves") == saved and birch.tab.is_enabled("Redo")
+
+  // Neither of these moves the cursor, but Redo changes the board.
+  birch.press("up a")
+  expect birch.message() == no_room
+  birch.tab.click("Redo")
+  expect birch.message() == "The 3 at C1 spans C to D, and shelters 2 shelves."
+}
+
+test "its reason goes when another tab changes the board" {
+  set_time_limit(120s)
+  (one, two) = (first_birch(), first_birch())
+  one.press("right right right shift+right shift+right")
+  expect one.message() == no_room
+  two.tap("A3")
+  expect one.message() == "The 3 at C1 spans C to D, and shelters 2 shelves."
+}
+
 test "a drag is dropped if the browser takes the pointer away without a word" {
   lesson = first_lesson()
   lesson.point_at("B1")

@@ -17,14 +17,21 @@ import ./play/play { Play }
 live size = game.current.map(play => (play.board.trunk.girth, play.board.trunk.height)) else (8, 6)
 live shapes = game.current.map(play => shapes_of(play.shown().trunk)) else []
 live held_place = held_place_in(game.current)
+live last_nudge = game.current?.last_nudge
 
-// How far round the trunk the middle of the shelf that's being stretched is, in turns.
-fn held_place_in(current: Play?) -> F64? {
-  play = try current
+// How far round the trunk the middle of a shelf is, in turns.
+fn place_of(play: Play, index: Size) -> F64 {
   trunk = play.shown().trunk
-  shelf = trunk.shelves[try (try play.gesture).held_shelf()]
+  shelf = trunk.shelves[index]
   (F64(shelf.root.column) + 0.5 + F64(shelf.right - shelf.left) / 2.0) / F64(trunk.girth)
 }
+
+fn held_place_in(current: Play?) -> F64? {
+  play = try current
+  place_of(play, try (try play.gesture).held_shelf())
+}
+
+fn wants_stillness() -> Bool { Window.matches_media("(prefers-reduced-motion: reduce)") }
 
 pub view TurningTrunk(tree: Tree) {
   var spin = Spin()
@@ -33,7 +40,20 @@ pub view TurningTrunk(tree: Tree) {
   task celebrate {
     run while game.is_solved
 
-    @spin.twirl()
+    if not wants_stillness() { @spin.twirl() }
+  }
+
+  // The keys don't hold a shelf as a drag does, so the trunk is sent round once for each press.
+  task follow_nudge {
+    restart on @last_nudge
+
+    play = game.current else return
+    nudge = play.last_nudge else return
+
+    // A win's twirl takes over, as it does after a drag.
+    if play.tree == tree and (wants_stillness() or not play.is_solved()) {
+      @spin.face(place_of(play, nudge.shelf))
+    }
   }
 
   // The bark goes the way of the arrow, as it would follow a pointer.
@@ -52,7 +72,7 @@ pub view TurningTrunk(tree: Tree) {
     var shown = Scene { look: look_of(tree.wood) }
     texture = bark.texture(shown.look, tree.number)
     await each_frame(seconds => {
-      is_still = Window.matches_media("(prefers-reduced-motion: reduce)")
+      is_still = wants_stillness()
       if @held_place is some(place) { @spin.face(place) }
       @spin.advance(seconds, is_still: is_still)
       shown.shapes = motion.grown(shown.shapes, @shapes, seconds)

@@ -1,5 +1,5 @@
 import test_tabs { css, wait }
-import ./helpers { Sitting, first_lesson, sit_at }
+import ./helpers { Sitting, first_birch, first_lesson, sit_at }
 
 with test_tabs
 
@@ -112,6 +112,57 @@ test "whatever the keys do to a shelf, the trunk turns just where holding that s
     lesson.tab.pointer_up()
     expect by_keys == bark_colors(lesson)
   }
+}
+
+test "a shelf that the keys take across the seam comes round to its middle, and then lets go" {
+  set_time_limit(120s)
+  birch = first_birch()
+  birch.tab.set_reduced_motion(true)
+
+  // Holding C1 brings column C round, and the arrow goes on to column B. Then it's turned away.
+  birch.point_at("C1")
+  birch.tab.pointer_down()
+  wait(2s)
+  birch.tab.pointer_up()
+  birch.tab.press_in(trunk, "right")
+  wait(200ms)
+  column_b = bark_colors(birch)
+  birch.tab.press_in(trunk, "right")
+
+  birch.point_at("F2")
+  for _ in 0..4 { birch.press("shift+right") }
+  expect birch.message().starts_with("The 1 at F2 spans F to D,")
+  wait(2s)
+  expect bark_colors(birch) == column_b
+  birch.press("shift+right")
+  expect birch.message().starts_with("There's no more room.")
+
+  birch.tab.press_in(trunk, "left")
+  wait(200ms)
+  turned = bark_colors(birch)
+  wait(4s)
+  expect turned != column_b and bark_colors(birch) == turned
+}
+
+test "after a stretch by the keys, it goes back to turning by itself" {
+  lesson = first_lesson()
+  lesson.press("right left shift+left")
+  wait(4s)
+  later = bark_colors(lesson)
+  wait(1s)
+  expect bark_colors(lesson) != later
+}
+
+test "the stretch that wins twirls the trunk, or with less motion brings its shelf round" {
+  set_time_limit(120s)
+  is_still = each(false, true)
+  lesson = if is_still { still_lesson() } else { first_lesson() }
+  lesson.press("right right shift+right shift+right")
+  expect lesson.is_solved()
+
+  // The middle of the shelf is in column C, and a twirl goes half a turn past that.
+  wait(1500ms)
+  expect (rows_facing_us(lesson) == [true, false]) == is_still
 }
 
 test "it's let go if the browser takes the pointer away without a word" {

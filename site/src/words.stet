@@ -40,7 +40,7 @@ fn about_bark(play: Play, tally: Tally, cell: Cell) -> Text {
 
 // What's happening under the pointer, if it's on the bark.
 pub fn commentary(play: Play) -> Text? {
-  if play.gesture?.is_blocked == true {
+  if play.gesture?.is_blocked == true or play.blocked is not none {
     return "There's no more room. Shelves in a row never touch, and none can ring the trunk."
   }
 

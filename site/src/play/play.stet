@@ -9,6 +9,9 @@ import ./gesture { Gesture, Spot, offset_in, side_of }
 import ./hint { Hint, hint_for }
 import ./tally { Tally }
 
+// A try at stretching or shortening a shelf by the keys. Its number tells it from the one before.
+pub data Nudge { shelf: Size, number: Int }
+
 pub type Play {
   pub readonly tree: Tree,
   pub readonly puzzle: Puzzle,
@@ -26,6 +29,10 @@ pub type Play {
   // A hint is about the board as it was when it was asked for, so any change takes it away, even
   // one in the middle of a drag.
   pub readonly hint: Hint? = none,
+
+  // The end that the keys had no room to stretch, until the cursor moves or the board changes.
+  pub readonly blocked: End? = none,
+  pub readonly last_nudge: Nudge? = none,
   history: History<Board> = History.new(),
 }
   // The hint on the screen is right for the board on the screen.
@@ -35,6 +42,13 @@ pub type Play {
 
   // A gesture grew from the board as it is now, so lifting it can't bring back an older one.
   claim if @gesture is some(gesture) { gesture.before == @board }
+
+  // An end that's called blocked has no room, and is the one under the cursor.
+  claim if @blocked is some(end) {
+    end.shelf < @board.trunk.shelves.size
+      and @board.trunk.reach(end) == @board.trunk.room(end)
+      and @cursor == @board.cell_at(end, @board.trunk.reach(end))
+  }
 
   // A solved puzzle has no gesture or hint that could spoil it.
   claim if @board.trunk == @puzzle.answer { @gesture is none and @hint is none }
@@ -67,10 +81,15 @@ pub fn Play.chosen_shelf(self) -> Size? {
   if @gesture is some(gesture) { gesture.held_shelf() } else { @board.trunk.shelf_at(try @cursor) }
 }
 
+fn Play.put_cursor(edit self, cell: Cell?) {
+  if cell != @cursor { @blocked = none }
+  @cursor = cell
+}
+
 pub fn Play.press(edit self, spot: Spot) {
   claim @board == old @board
 
-  @cursor = spot.cell(@board.trunk)
+  @put_cursor(spot.cell(@board.trunk))
   if not @is_solved() { @gesture = Gesture.begin(@board, spot) }
   if @gesture is some(gesture) and gesture.board != @board { @hint = none }
 }
@@ -78,7 +97,7 @@ pub fn Play.press(edit self, spot: Spot) {
 pub fn Play.point_at(edit self, spot: Spot) {
   claim @board == old @board
 
-  @cursor = spot.cell(@board.trunk)
+  @put_cursor(spot.cell(@board.trunk))
   if edit @gesture is some(gesture) {
     gesture.move_to(spot)
     if gesture.board != @board { @hint = none }
@@ -88,7 +107,13 @@ pub fn Play.point_at(edit self, spot: Spot) {
 pub fn Play.look_away(edit self) {
   claim @board == old @board
 
-  @cursor = none
+  @put_cursor(none)
+}
+
+// Takes away all that was said of the board, which is about to change.
+fn Play.clear_remarks(edit self) {
+  @hint = none
+  @blocked = none
 }
 
 pub fn Play.lift(edit self) {
@@ -111,7 +136,7 @@ fn Play.commit(edit self, board: Board) {
 
   @gesture = none
   if board == @board { return }
-  @hint = none
+  @clear_remarks()
   @history.record(replace(edit @board, board))
 }
 
@@ -122,7 +147,7 @@ pub fn Play.take_up(edit self, board: Board) {
 
   if board == @board { return }
   @gesture = none
-  @hint = none
+  @clear_remarks()
   @history.clear()
   @board = board
 }
@@ -135,14 +160,18 @@ pub fn Play.undo(edit self) {
   claim @gesture is none
 
   @gesture = none
-  if @history.undo(edit @board) { @hint = none }
+  if not @can_undo() { return }
+  @clear_remarks()
+  @history.undo(edit @board)
 }
 
 pub fn Play.redo(edit self) {
   claim @gesture is none
 
   @gesture = none
-  if @history.redo(edit @board) { @hint = none }
+  if not @can_redo() { return }
+  @clear_remarks()
+  @history.redo(edit @board)
 }
 
 pub fn Play.is_untouched(self) -> Bool { @board == Board(@puzzle.clues.buds) }
@@ -192,12 +221,23 @@ pub fn Play.move_cursor(edit self, down: Int = 0, across: Int = 0) {
   }
 
   @gesture = none
-  @cursor = spot.cell(@board.trunk)
+  @put_cursor(spot.cell(@board.trunk))
 }
 
 // Moves the end on the cursor's side of its shelf by one cell, and takes the cursor along.
 pub fn Play.nudge(edit self, toward: Side) {
   claim if old @is_solved() { @board == old @board }
+
+  // On a shelf, it either changes the board, or says that there's no room and leaves no step to
+  // undo.
+  claim if not old @is_solved()
+      and old @cursor is some(cell)
+      and old @board.trunk.is_covered(cell) {
+    @hint is none and match @blocked {
+      some(_) => @board == old @board and identical(@history, old @history)
+      none => @board != old @board
+    }
+  }
 
   cell = @cursor else return
   shelf = @board.trunk.shelf_at(cell) else return
@@ -206,8 +246,12 @@ pub fn Play.nudge(edit self, toward: Side) {
   end = End { shelf, side: side_of(offset_in(@board.trunk, shelf, cell)) else toward }
   var board = copy @board
   board.stretch(end, board.trunk.reach(end) + (if end.side == toward { 1 } else { -1 }))
-  @cursor = board.cell_at(end, board.trunk.reach(end))
+  is_blocked = board.trunk.reach(end) == @board.trunk.reach(end)
+  @put_cursor(board.cell_at(end, board.trunk.reach(end)))
   @commit(board)
+  @hint = none
+  if is_blocked { @blocked = end }
+  @last_nudge = Nudge { shelf, number: (@last_nudge?.number else 0) + 1 }
 }
 
 pub fn Play.toggle_mark(edit self) {

@@ -10,6 +10,8 @@ type Move =
   | lift
   | cancel
   | roll
+  | look_away
+  | move_cursor(Side)
   | nudge(Side)
   | toggle_mark
   | ask_for_hint
@@ -27,6 +29,8 @@ fn make(edit play: Play, move: Move) {
     :lift => play.lift()
     :cancel => play.cancel()
     :roll => play.roll_by(1)
+    :look_away => play.look_away()
+    :move_cursor(side) => play.move_cursor(across: if side == :left { -1 } else { 1 })
     :nudge(side) => play.nudge(side)
     :toggle_mark => play.toggle_mark()
     :ask_for_hint => play.take_hint()
@@ -65,9 +69,18 @@ test "after any moves, Undo and Redo agree with a plain list of boards" (moves: 
     expect play.can_undo() == (at > 0) and play.can_redo() == (at < boards.size - 1)
     expect play.roll == before.roll + Int(move == :roll)
 
+    // A stretch that was refused is spoken of until the cursor moves or the board changes.
+    is_stretch = move is :nudge(_)
+      and not before.is_solved()
+      and before.cursor.map(cell => before.board.trunk.is_covered(cell)) == true
+    stays = before.blocked is not none and play.cursor == before.cursor
+    expect (play.blocked is not none) == (play.board == before.board and (is_stretch or stays))
+
     // Unless it's put away, a hint stays for just as long as the board on the screen does.
     if move == :put_hint_away {
       expect play.hint is none and play.shown() == before.shown()
+    } else if is_stretch {
+      expect play.hint is none
     } else if before.hint is not none {
       expect play.hint == if play.shown() == before.shown() { before.hint } else { none }
     }

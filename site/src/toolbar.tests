@@ -320,3 +320,12 @@ test "Escape drops a drag and puts a hint away at once" {
   birch.tab.pointer_up()
   expect birch.tab.is_visible("Hint") and birch.tab.is_disabled("Undo")
 }
+
+test "one press of Start over doesn't lose a board" {
+  lesson = seam_lesson()
+  lesson.drag("D1", 1)
+  lesson.tap("A1")
+  lesson.tab.click("Start over")
+  lesson.tab.reload()
+  expect lesson.drawn() == ["x#.##.", ".#....", "..#.#."]
+}

@@ -329,3 +329,21 @@ test "one press of Start over doesn't lose a board" {
   lesson.tab.reload()
   expect lesson.drawn() == ["x#.##.", ".#....", "..#.#."]
 }
+
+test "no one press of any button loses the work that was saved before it" {
+  set_time_limit(180s)
+  lesson = seam_lesson()
+  lesson.drag("D1", 1)
+  for cell in ["A1", "D2"] { lesson.tap(cell) }
+  saved = lesson.tab.stored(:local, "shelves")
+  buttons = lesson.tab.bounding_boxes(css("button:enabled"))
+  for button in buttons {
+    lesson.tab.point_at(css(".page"), button.x + button.width / 2.0, button.y + button.height / 2.0)
+    lesson.tab.pointer_down()
+    lesson.tab.pointer_up()
+    lesson.tab.visit("/?tree=hazel-4")
+    wait(200ms)
+    expect lesson.tab.has_text(css(".table ul"), "The 2 at D1 spans D to E")
+    lesson.tab.store(:local, "shelves", saved)
+  }
+}

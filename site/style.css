@@ -116,9 +116,13 @@ main { grid-area: main; padding: 0 2rem 1rem }
 .toolbar { display: flex; flex: none; justify-content: center; gap: 0.4rem }
 .tool { min-width: 5.75rem; min-height: 44px }
 
-.help { width: 36rem; background: #18231b; color: var(--cream) }
+.help, .question { background: #18231b; color: var(--cream) }
+:is(.help, .question) h2 { font: 600 1.5rem var(--font-heading) }
+.question button { flex: auto }
+
+.help { width: 36rem }
 .help header { display: flex; align-items: center; justify-content: space-between }
-.help h2 { margin: 0; font: 600 1.5rem var(--font-heading) }
+.help h2 { margin: 0 }
 .help li + li { margin-top: 0.4rem }
 .help strong { color: #ffd28a }
 .help :is(.met, .over) { padding: 0.05em 0.45em; border-radius: 1em; color: white }

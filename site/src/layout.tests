@@ -121,3 +121,16 @@ test "a desktop's window keeps the trunk and the bark where they've always been"
   expect boxes.map(box => [box.x, box.y, box.width, box.height].map(it => it.to_fixed(0)).join(" "))
     == ["0 0 427 800", "463 224 780 447", "459 692 789 60"]
 }
+
+test "the question of starting over fits, and a second tap on the tool can't answer yes" {
+  set_time_limit(300s)
+  lesson = sit_with(each(false, true), "hazel-4", 6, 3)
+  lesson.tap("A1")
+  tool = css(".tool", text: "Start over")
+  lesson.tab.click(tool)
+  for screen in screens() {
+    lesson.tab.resize(screen.0, screen.1)
+    expect lesson.tab.bounding_boxes(css("dialog, dialog *")).all(box => is_inside(box, screen))
+    expect not lesson.tab.bounding_box("Clear the board").overlaps(lesson.tab.bounding_box(tool))
+  }
+}

@@ -1,5 +1,6 @@
 // The buttons under the bark, and the keys that do the same.
 import icons { Icon }
+import widgets/dialog
 import widgets/shortcuts { Command, Listener }
 import ./game
 import ./play/play { Play }
@@ -30,7 +31,7 @@ fn perform(chosen: Action) {
   game.make((edit play) => match chosen {
     :undo => play.undo()
     :redo => play.redo()
-    :start_over => play.start_over()
+    :start_over => play.ask_to_start_over()
     :hint => play.take_hint()
     :put_hint_away => play.put_hint_away()
     :roll_left => play.roll_by(1)
@@ -58,6 +59,29 @@ pub view Toolbar() {
     <Tool does={:start_over}><Icon name={icons.eraser}/></Tool>
     <Tool does={:hint}><Icon name={icons.lightbulb}/></Tool>
   </div>
+  if game.current?.asked_about is not none { <StartOverQuestion/> }
+}
+
+view StartOverQuestion() {
+  fn keep() { game.make((edit play) => play.keep_board()) }
+
+  <dialog.AlertDialog
+    class="question"
+    aria-labelledby="question-title"
+    aria-describedby="question-detail"
+    on.close={keep()}
+  >
+    <h2 id="question-title">"Start over?"</h2>
+    <p id="question-detail">
+      "This takes back every stretch and mark on this tree. Undo can bring them back, but only until you leave the tree or reload."
+    </p>
+    <footer>
+      <button autofocus on.click={keep()}>"Keep my board"</button>
+      <button class="danger" on.click={game.make((edit play) => play.start_over())}>
+        "Clear the board"
+      </button>
+    </footer>
+  </dialog.AlertDialog>
 }
 
 // This goes beside a hint's words.

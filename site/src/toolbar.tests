@@ -22,6 +22,7 @@ test "starting over can be undone, and a tree that was solved stays counted" {
   lesson = first_lesson()
   lesson.drag("B1", 2)
   lesson.tab.click("Start over")
+  lesson.tab.click("Clear the board")
   expect lesson.drawn() == [".#...#", ".#.#.#"] and not lesson.is_solved()
   expect lesson.tab.texts(css("h2 .badge")) == ["Solved"]
   lesson.tab.click("Undo")
@@ -190,6 +191,7 @@ test "it goes by Redo, by starting over, by the keys, and by a move in another t
   match each("Redo", "Start over", "shift+right", "another tab") {
     "shift+right" => lesson.tab.press_in(bark, "shift+right")
     "another tab" => seam_lesson().drag("D1", 1)
+    "Start over" => for button in ["Start over", "Clear the board"] { lesson.tab.click(button) }
     button => lesson.tab.click(button)
   }
 
@@ -346,4 +348,114 @@ test "no one press of any button loses the work that was saved before it" {
     expect lesson.tab.has_text(css(".table ul"), "The 2 at D1 spans D to E")
     lesson.tab.store(:local, "shelves", saved)
   }
+}
+
+const question = css("dialog")
+
+// Birch-1 with C1 stretched to D1, and a mark on A3.
+fn begun_birch() -> Sitting {
+  birch = first_birch()
+  birch.drag("C1", 1)
+  birch.tap("A3")
+  birch
+}
+
+fn is_marked(birch: Sitting, cell: Str) -> Bool {
+  birch.point_at(cell)
+  birch.message().starts_with("{cell} is marked as bare.")
+}
+
+fn has_work(birch: Sitting) -> List<Bool> {
+  [birch.tab.has_text(css(".table ul"), "The 3 at C1 spans C to D"), is_marked(birch, "A3")]
+}
+
+test "Start over asks first, and clears the board only when it's told to, as one step" {
+  set_time_limit(120s)
+  birch = begun_birch()
+  tab = birch.tab
+  tab.click("Start over")
+  for key in ["h", "ctrl+z"] { tab.press(key) }
+  expect tab.is_focused("Keep my board")
+  tab.press("enter")
+  expect not tab.is_visible(question) and tab.is_focused("Start over") and tab.is_visible("Hint")
+  expect has_work(birch) == [true, true]
+  tab.reload()
+  wait(200ms)
+  expect has_work(birch) == [true, true]
+
+  tab.click("Start over")
+  tab.click("Clear the board")
+  expect not tab.is_visible(question) and tab.is_disabled("Start over")
+  expect has_work(birch) == [false, false]
+  tab.press("ctrl+z")
+  expect has_work(birch) == [true, true] and tab.is_disabled("Undo")
+}
+
+test "while it asks, the game's keys do nothing, and keeping the board changes nothing" {
+  set_time_limit(120s)
+  birch = begun_birch()
+  tab = birch.tab
+  birch.press("down space ctrl+z up up up right right h")
+  (screen, saved) = (tab.screen(), tab.stored(:local, "shelves"))
+  tab.click("Start over")
+
+  // A press outside the question takes the focus off its buttons.
+  if each(false, true) {
+    tab.point_at(question, -20.0, -20.0)
+    tab.pointer_down()
+    tab.pointer_up()
+  }
+
+  for key in ["h", "a", "ctrl+z", "ctrl+z", "ctrl+shift+z", "shift+right"] { tab.press(key) }
+  expect tab.is_visible(question)
+  if each(true, false) { hold(birch, "escape", 2) } else { tab.click("Keep my board") }
+  expect tab.screen() == screen and tab.stored(:local, "shelves") == saved
+  expect tab.is_visible("Do it") and tab.is_enabled("Redo")
+}
+
+test "the question goes if another tab changes the board, and clears nothing" {
+  set_time_limit(120s)
+  (one, two) = (first_birch(), first_birch())
+  one.tap("A3")
+  one.tab.click("Start over")
+  expect one.tab.is_visible(question)
+  two.tap("A4")
+  expect not one.tab.is_visible(question)
+  expect [one, two].all(birch => is_marked(birch, "A3") and is_marked(birch, "A4"))
+}
+
+test "it stays if another tab plays on another tree" {
+  set_time_limit(120s)
+  (birch, lesson) = (begun_birch(), seam_lesson())
+  birch.tab.click("Start over")
+  lesson.tap("A1")
+  birch.tab.click("Clear the board")
+  expect has_work(birch) == [false, false] and is_marked(lesson, "A1")
+}
+
+test "a yes doesn't clear another tab's move that this one hadn't heard of" {
+  birch = begun_birch()
+  birch.tab.click("Start over")
+  newer = `{"boards":{"birch-1":{"reaches":[0,0,0,0,0,0,0,0,0,0,0,1],"marks":[[2,0],[3,0]]}}}`
+  birch.tab.store(:local, "shelves", newer, is_heard: false)
+  birch.tab.click("Clear the board")
+  expect has_work(birch) == [true, true] and is_marked(birch, "A4")
+}
+
+test "the question goes with the browser's Back, and neither tree is cleared" {
+  set_time_limit(120s)
+  lesson = seam_lesson()
+  lesson.tap("A3")
+  lesson.tab.click("Next tree")
+  wait(200ms)
+  birch = Sitting { ..lesson, height: 4 }
+  birch.tap("A3")
+  birch.tab.click("Start over")
+  expect birch.tab.is_visible(question)
+  birch.tab.back()
+  wait(200ms)
+  expect not lesson.tab.is_visible(question) and is_marked(lesson, "A3")
+  lesson.tab.forward()
+  wait(200ms)
+  expect not birch.tab.is_visible(question) and is_marked(birch, "A3")
 }

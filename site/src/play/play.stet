@@ -33,6 +33,9 @@ pub type Play {
   // The end that the keys had no room to stretch, until the cursor moves or the board changes.
   pub readonly blocked: End? = none,
   pub readonly last_nudge: Nudge? = none,
+
+  // The board that the player is being asked whether to clear.
+  pub readonly asked_about: Board? = none,
   history: History<Board> = History.new(),
 }
   // The hint on the screen is right for the board on the screen.
@@ -49,6 +52,9 @@ pub type Play {
       and @board.trunk.reach(end) == @board.trunk.room(end)
       and @cursor == @board.cell_at(end, @board.trunk.reach(end))
   }
+
+  // The question of starting over never outlasts the board that it was asked of.
+  claim if @asked_about is some(board) { board == @board }
 
   // A solved puzzle has no gesture or hint that could spoil it.
   claim if @board.trunk == @puzzle.answer { @gesture is none and @hint is none }
@@ -110,10 +116,11 @@ pub fn Play.look_away(edit self) {
   @put_cursor(none)
 }
 
-// Takes away all that was said of the board, which is about to change.
+// Takes away all that was said or asked of the board, which is about to change.
 fn Play.clear_remarks(edit self) {
   @hint = none
   @blocked = none
+  @asked_about = none
 }
 
 pub fn Play.lift(edit self) {
@@ -176,7 +183,28 @@ pub fn Play.redo(edit self) {
 
 pub fn Play.is_untouched(self) -> Bool { @board == Board(@puzzle.clues.buds) }
 
-pub fn Play.start_over(edit self) { @commit(Board(@puzzle.clues.buds)) }
+pub fn Play.ask_to_start_over(edit self) {
+  claim @asked_about == @board and @gesture is none
+  claim @board == old @board and identical(@history, old @history)
+
+  @gesture = none
+  @asked_about = @board
+}
+
+pub fn Play.keep_board(edit self) {
+  claim @asked_about is none and @board == old @board and identical(@history, old @history)
+
+  @asked_about = none
+}
+
+// An answer that comes after its question has gone clears nothing.
+pub fn Play.start_over(edit self) {
+  claim @board
+    == if old @asked_about == old @board { Board(@puzzle.clues.buds) } else { old @board }
+  claim @asked_about is none
+
+  if @asked_about.take() is not none { @commit(Board(@puzzle.clues.buds)) }
+}
 
 // The first call shows a hint, and the next one makes its move.
 pub fn Play.take_hint(edit self) {

@@ -18,6 +18,9 @@ type Move =
   | follow_hint
   | put_hint_away
   | solve
+  | ask_to_start_over
+  | keep_board
+  | clear_board
   | start_over
   | undo
   | redo
@@ -40,7 +43,13 @@ fn make(edit play: Play, move: Move) {
     }
     :put_hint_away => play.put_hint_away()
     :solve => play.commit(Board(play.puzzle.answer))
-    :start_over => play.start_over()
+    :ask_to_start_over => play.ask_to_start_over()
+    :keep_board => play.keep_board()
+    :clear_board => play.start_over()
+    :start_over => {
+      play.ask_to_start_over()
+      play.start_over()
+    }
     :undo => play.undo()
     :redo => play.redo()
   }
@@ -60,7 +69,7 @@ test "after any moves, Undo and Redo agree with a plain list of boards" (moves: 
     } else if move == :redo {
       at = min(at + 1, boards.size - 1)
     } else if play.board != before.board {
-      expect move == :start_over or not before.is_solved()
+      expect move is :start_over | :clear_board or not before.is_solved()
       boards = boards[..at + 1] + [play.board]
       at += 1
     }
@@ -68,6 +77,12 @@ test "after any moves, Undo and Redo agree with a plain list of boards" (moves: 
     expect play.board == boards[at]
     expect play.can_undo() == (at > 0) and play.can_redo() == (at < boards.size - 1)
     expect play.roll == before.roll + Int(move == :roll)
+
+    // The question stays until it's answered or the board changes, and a yes needs it.
+    is_answer = move is :keep_board | :clear_board | :start_over
+    is_kept = before.asked_about is not none and play.board == before.board and not is_answer
+    expect (play.asked_about is not none) == (move == :ask_to_start_over or is_kept)
+    if move == :clear_board and before.asked_about is none { expect play.board == before.board }
 
     // A stretch that was refused is spoken of until the cursor moves or the board changes.
     is_stretch = move is :nudge(_)

@@ -55,6 +55,10 @@ test "a tree fits a short screen all the way to its end, and its bark stays wher
   }
 
   expect sitting.tab.is_visible("On to the next")
+
+  // Something unseen could still make the page longer.
+  sitting.tab.scroll_by(css(".message"), 500.0, 500.0)
+  expect sitting.tab.bounding_box(bark) == began
 }
 
 // The least windows that have to fit, those on each side of a change of layout, and some at random.

@@ -23,7 +23,8 @@ pub fn totals_lesson() -> Sitting { sit_at("hazel-3", 6, 3) }
 // The answer is `.o.o==`, `=o...=` and `..o.o.`.
 pub fn seam_lesson() -> Sitting { sit_at("hazel-4", 6, 3) }
 
-// The answer is `.=o=.o`, `...==o`, `..=o==` and `.=o=.o`, and columns A and D have totals of 0 and 4.
+// The answer is `.=o=.o`, `...==o`, `..=o==` and `.=o=.o`, and columns A and D have totals of 0
+// and 4.
 pub fn first_birch() -> Sitting { sit_at("birch-1", 6, 4) }
 
 // A point of a cell such as "B1", given in cells from its top left corner.

@@ -69,7 +69,11 @@ view Heading(tree: Tree) {
     </Step>
     <h2>
       {tree.title()}
-      if game.progress.solved.has(tree.id()) { <span class="badge success">"Solved"</span> }
+      if game.progress.is_unaided(tree.id()) {
+        <span class="badge primary">"Unaided"</span>
+      } else if game.progress.solved.has(tree.id()) {
+        <span class="badge success">"Solved"</span>
+      }
     </h2>
     <Step to={tree.next()} label="Next tree"><Icon name={icons.chevron_right}/></Step>
   </div>

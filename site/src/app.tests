@@ -60,7 +60,7 @@ test "a solved lesson is counted, and leads on to the next" {
   lesson.drag("B1", 1)
   expect lesson.tab.count(css("h2 .badge")) == 0
   lesson.drag("C1", 1)
-  expect lesson.tab.texts(css("h2 .badge")) == ["Solved"]
+  expect lesson.tab.texts(css("h2 .badge")) == ["Unaided"]
   expect lesson.tab.texts(css("[role=tab] small"))[..2] == ["Start here · 1 solved", "Easy"]
   lesson.tab.click("On to the next")
   wait(200ms)

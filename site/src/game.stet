@@ -1,12 +1,14 @@
 // The state of the page: which tree is being played, and how far the player has got.
+import locale
 import router
 import storage
+import time { Date }
 import worker
 import ./forest { Tree }
 import ./play/play { Play }
 import ./play/progress { Progress }
 
-live saved = storage.slot("shelves", Progress {}, on.outside_change: follow_other_tab())
+live saved = storage.slot("shelves", Progress(), on.outside_change: follow_other_tab())
 
 pub live progress = @saved.value
 
@@ -22,7 +24,17 @@ tested claim if @current is some(play) {
   play.board == @progress.board_on(play.tree, play.puzzle.clues.buds)
 }
 
+// A hint that's on the screen has already cost its tree the unaided win.
+tested claim if @current is some(play) and play.hint is not none {
+  @progress.solved.has(play.tree.id())
+    or not @progress.record_for(play.tree.id()).is_free_of_hints()
+}
+
 pub live is_solved = @current?.is_solved() == true
+
+pub fn local_today() -> Date {
+  locale.local_date(Clock.now()) else panic("the browser doesn't know its own time zone")
+}
 
 pub fn open(chosen: Tree) { router.step("?tree={chosen.id()}") }
 
@@ -44,19 +56,23 @@ task set_puzzle {
   @current = Play(chosen, puzzle, @progress.board_on(chosen, puzzle.clues.buds))
 }
 
-// Every move goes through here, so that none goes unsaved.
+// Every move and hint goes through here, so that none goes unsaved.
 pub fn make(move: fn(edit Play)) {
   var play = @current else return
-  before = copy play.board
+  (before, had_hint) = (copy play.board, play.hint is not none)
   move(edit play)
-  if play.board == before {
+  if play.board != before {
+    won_on = if play.is_solved() { local_today() } else { none }
+    @saved.change(it => it.record(play.tree, before, play.board, won_on))
+  } else if play.hint is not none and not had_hint {
+    @saved.change(it => it.count_hint(play.tree, play.board))
+  } else {
     @current = play
     return
   }
 
-  // Saving may bring word of another tab's moves. So the move is only shown after that, and gives
-  // way to them if they were on this tree.
-  @saved.change(it => it.record(play.tree, before, play.board, play.is_solved()))
+  // Saving may bring word of another tab's moves. So the move or the hint is only shown after that,
+  // and gives way to them if they were on this tree.
   @current = play
   follow_other_tab()
 }

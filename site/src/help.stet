@@ -20,6 +20,7 @@ pub view Help() {
         </button>
       </header>
       <Rules/>
+      <Hints/>
       <Controls/>
     </dialog.Dialog>
   }
@@ -46,6 +47,20 @@ view Rules() {
     " while it's met, and "
     <span class="over">"red"</span>
     " while it has too many. A green shelf may still need to grow, for another clue's sake."
+  </p>
+}
+
+view Hints() {
+  <h3>"Hints are counted"</h3>
+  <p>
+    "Until a tree's first win, each hint that you're shown counts one, whether or not you follow it. “Do it” adds none, and nor does asking again on the very same board. Undo, Start over and reloading never lower the count."
+  </p>
+  <p>
+    "The first win fixes the record. The tree is "
+    <strong>"Unaided"</strong>
+    " if you had no hint, and otherwise "
+    <strong>"Solved"</strong>
+    ". A tree that you played before hints were counted can only be Solved."
   </p>
 }
 

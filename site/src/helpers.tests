@@ -101,3 +101,15 @@ pub fn Sitting.spoken(self) -> List<Text> {
 pub fn Sitting.press(self, keys: Str) {
   for key in keys.words() { @tab.press_in(bark, key) }
 }
+
+pub fn Sitting.solve_first_birch(self) { @grow([".=o=.o", "...==o", "..=o==", ".=o=.o"]) }
+
+pub fn Sitting.solve_by_hints(self) {
+  while not @is_solved() { @tab.press("h") }
+}
+
+pub fn Sitting.start_over(self) {
+  for button in ["Start over", "Clear the board"] { @tab.click(button) }
+}
+
+pub fn Sitting.badge(self) -> Text { @tab.texts(css("h2 .badge")).join("") }

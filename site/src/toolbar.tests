@@ -24,7 +24,7 @@ test "starting over can be undone, and a tree that was solved stays counted" {
   lesson.tab.click("Start over")
   lesson.tab.click("Clear the board")
   expect lesson.drawn() == [".#...#", ".#.#.#"] and not lesson.is_solved()
-  expect lesson.tab.texts(css("h2 .badge")) == ["Solved"]
+  expect lesson.tab.texts(css("h2 .badge")) == ["Unaided"]
   lesson.tab.click("Undo")
   expect lesson.is_solved()
   expect lesson.tab.texts(css("[role=tab] small"))[0] == "Start here · 1 solved"
@@ -230,7 +230,12 @@ test "wherever H asks for a hint, Escape leaves the page just as it was before" 
   set_time_limit(120s)
   birch = first_birch()
   birch.press("right space down space ctrl+z")
-  (screen, saved) = (birch.tab.screen(), birch.tab.stored(:local, "shelves"))
+  screen = birch.tab.screen()
+
+  // The first hint is counted, and the rest are on the same board.
+  birch.press("h")
+  saved = birch.tab.stored(:local, "shelves")
+  birch.press("escape")
 
   // This goes past the last stop, where nothing has the focus, and round again.
   for _ in 0..20 {

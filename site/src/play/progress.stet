@@ -1,5 +1,6 @@
 // What's kept in the browser between visits. Trees are named by their ids.
 import json { Json }
+import time { Date }
 import ../forest { Tree, Wood, first_tree }
 import ../rules/board { Board }
 import ../rules/shelf { Cell }
@@ -8,24 +9,62 @@ import ../rules/trunk { Trunk }
 // The reach of each end, and the row and column of each mark.
 pub data SavedBoard { reaches: List<Int> = [], marks: List<(Int, Int)> = [] }
 
-pub data Progress {
-  boards: Map<Text, SavedBoard> = Map(),
+// How a tree has gone, up to its first win.
+pub data Record {
+  hints: Size = 0,
+
+  // The tree was played before hints were counted, so it may have had more.
+  has_unknown_hints: Bool = false,
+
+  // The board that the last counted hint was asked on. It's dropped at the win.
+  last_hinted: SavedBoard? = none,
+
+  // The player's own date. A win from before records were kept has none.
+  won_on: Date? = none,
+}
+
+// Only this file can change it, so no other code can lose a win or a hint.
+pub type Progress {
+  pub readonly boards: Map<Text, SavedBoard> = Map(),
 
   // A tree stays in here even if it's started over.
-  solved: List<Text> = [],
+  pub readonly solved: List<Text> = [],
 
   // The last tree that was opened in each wood, with the most recent at the end.
   recent: List<Text> = [],
+  pub readonly records: Map<Text, Record> = Map(),
 }
+  // A win is never lost, and its record never changes.
+  claim every method {
+    every id in old @solved { @solved.has(id) and @record_for(id) == old @record_for(id) }
+  }
+
+  // No count is ever lowered, and a tree that has had a hint, or may have, can't live it down.
+  claim every method {
+    every id: Text {
+      @record_for(id).hints >= old @record_for(id).hints
+        and @record_for(id).has_unknown_hints == old @record_for(id).has_unknown_hints
+    }
+  }
 
 SavedBoard is Json
-Progress is Json
+Record is Json
+pub Progress is Json
+
+pub fn Progress.new() -> Progress { Progress {} }
 
 pub fn SavedBoard.of(board: Board) -> SavedBoard {
   SavedBoard {
     reaches: board.trunk.ends().map(end => Int(board.trunk.reach(end))),
     marks: board.marks.map(cell => (Int(cell.row), Int(cell.column))),
   }
+}
+
+// Marks are kept in the order that they were made, which the player can't see.
+fn SavedBoard.looks_like(self, other: SavedBoard) -> Bool {
+  @reaches == other.reaches
+    and @marks.all(mark => other.marks.has(mark))
+    and other.marks.all(mark => @marks.has(mark))
 }
 
 // Storage may hold anything, so this makes the moves again, and the rules refuse any bad ones.
@@ -49,8 +88,50 @@ pub fn Progress.board_on(self, tree: Tree, buds: Trunk) -> Board {
   (@boards.get(tree.id()) else SavedBoard {}).restored(buds)
 }
 
-// Saves a move, which turned the board `before` into `after`.
-pub fn Progress.record(edit self, tree: Tree, before: Board, after: Board, is_solved: Bool) {
+// A tree has a record from its first move or hint. So a board or a win that has none is from before
+// records were kept.
+pub fn Progress.record_for(self, id: Str) -> Record {
+  @records.get(id) else Record { has_unknown_hints: @boards.has(id) or @solved.has(id) }
+}
+
+pub fn Record.is_free_of_hints(self) -> Bool { @hints == 0 and not @has_unknown_hints }
+
+pub fn Progress.is_unaided(self, id: Str) -> Bool {
+  @solved.has(id) and @record_for(id).is_free_of_hints()
+}
+
+// Counts a hint that's about to be shown on this board.
+pub fn Progress.count_hint(edit self, tree: Tree, board: Board) {
+  spec was = old @record_for(tree.id())
+  spec is_shown = old @board_on(tree, board.trunk.buds()) == board
+  spec is_repeat = was.hints > 0 and was.last_hinted?.looks_like(SavedBoard.of(board)) == true
+  claim if is_shown and not old @solved.has(tree.id()) and not is_repeat {
+    @record_for(tree.id())
+        == Record { ..was, hints: @record_for(tree.id()).hints, last_hinted: SavedBoard.of(board) }
+      and @record_for(tree.id()).hints == was.hints + 1
+  } else {
+    identical(self, old self)
+  }
+
+  // Whether or not it adds one, the tree can no longer be won unaided.
+  claim if is_shown and not @solved.has(tree.id()) { not @record_for(tree.id()).is_free_of_hints() }
+  claim @solved == old @solved
+  claim every id, saved in old @boards { @boards.get(id) == saved }
+  claim every id: Text { id == tree.id() or @record_for(id) == old @record_for(id) }
+
+  // A hint on an out-of-date board gives way to the other tab's move, and is never seen.
+  if @solved.has(tree.id()) or @board_on(tree, board.trunk.buds()) != board { return }
+  (record, asked_on) = (@record_for(tree.id()), SavedBoard.of(board))
+  if record.hints > 0 and record.last_hinted?.looks_like(asked_on) == true { return }
+  @records[tree.id()] = Record { ..record, hints: record.hints + 1, last_hinted: asked_on }
+
+  // A tab that still has the page from before records drops them when it saves. With a board, the
+  // tree is then left with unknown hints, and not with none.
+  if not @boards.has(tree.id()) { @boards[tree.id()] = asked_on }
+}
+
+// Saves a move, which turned the board `before` into `after`. If it won, `won_on` is the date.
+pub fn Progress.record(edit self, tree: Tree, before: Board, after: Board, won_on: Date?) {
   claim every id in old @solved { @solved.has(id) }
   claim every id, saved in old @boards { id == tree.id() or @boards.get(id) == saved }
 
@@ -61,9 +142,32 @@ pub fn Progress.record(edit self, tree: Tree, before: Board, after: Board, is_so
     identical(self, old self)
   }
 
+  // A move counts no hint, and only a tree's first win is dated.
+  spec is_first_win = won_on is not none
+    and not old @solved.has(tree.id())
+    and old @board_on(tree, before.trunk.buds()) == before
+  claim @solved == if is_first_win { old @solved + [tree.id()] } else { old @solved }
+  claim every id: Text {
+    @record_for(id)
+      == if is_first_win and id == tree.id() {
+        Record { ..old @record_for(id), last_hinted: none, won_on }
+      } else {
+        old @record_for(id)
+      }
+  }
+
   if @board_on(tree, before.trunk.buds()) != before { return }
+  if not @solved.has(tree.id()) {
+    var record = @record_for(tree.id())
+    if won_on is not none {
+      record = Record { ..record, last_hinted: none, won_on }
+      @solved.push(tree.id())
+    }
+
+    @records[tree.id()] = record
+  }
+
   @boards[tree.id()] = SavedBoard.of(after)
-  if is_solved { @solved.push_unique(tree.id()) }
 }
 
 pub fn Progress.visit(edit self, tree: Tree) {

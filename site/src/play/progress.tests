@@ -28,3 +28,27 @@ test "each wood remembers its own last tree" {
   expect progress.last_tree().id() == "birch-9"
   expect [Wood.oak, Wood.pine].map(wood => progress.last_in(wood).id()) == ["oak-5", "pine-1"]
 }
+
+fn marked(columns: [Int]) -> Board {
+  var board = Board(sketch.read(["o....."]))
+  for column in columns { board.set_mark(Cell { row: 0, column }, true) }
+  board
+}
+
+test "a board is the same for a hint, in whatever order its marks were made" {
+  var progress = Progress(), board = marked([])
+  for (columns, hints) in [([2, 3], 1), ([3, 2], 1), ([3, 4], 2), ([2, 3], 3)] {
+    progress.record(first_tree, board, marked(columns), none)
+    board = marked(columns)
+    progress.count_hint(first_tree, board)
+    expect progress.record_for(first_tree.id()).hints == hints
+  }
+}
+
+test "if the page from before records saves over a hint, its tree still can't be won unaided" {
+  var progress = Progress()
+  progress.count_hint(first_tree, marked([]))
+  progress = Progress { ..progress, records: Map() }
+  progress.record(first_tree, marked([]), marked([2]), Date.of(2027, 1, 9))
+  expect progress.solved == ["hazel-1"] and not progress.is_unaided("hazel-1")
+}

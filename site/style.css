@@ -55,6 +55,8 @@ body { background: none }
   padding: 1rem 2rem 0.25rem;
 }
 
+.guides { display: flex; flex: none }
+
 h1 { margin: 0; font-size: 2rem; font-weight: 600; color: #ffd28a }
 h1 small { font-size: 1em; font-style: italic; font-weight: 400; color: var(--cream) }
 
@@ -129,6 +131,78 @@ main { grid-area: main; padding: 0 2rem 1rem }
 .help .met { background: #2c6e3f }
 .help .over { background: #c4302b }
 
+/* The field book is ink on paper. */
+.book {
+  --ink: #2e2416;
+  --rust: #9a4310;
+  --foreground: var(--ink);
+  --muted-foreground: #6a5b42;
+  --border: #2e241630;
+  --accent: #2e241612;
+  --ring: var(--rust);
+
+  /* Its top is fixed, so that the tabs stay under the pointer when a page is short. */
+  --top: clamp(0.5rem, 50dvh - 22rem, 8rem);
+  width: 54rem;
+  max-width: calc(100vw - 1rem);
+  max-height: calc(100dvh - var(--top) - 0.5rem);
+  margin-top: var(--top);
+  padding: 1rem clamp(0.6rem, 3vw, 2rem) 1.5rem;
+  border: 0;
+  border-left: clamp(0.35rem, 1.5vw, 0.9rem) solid #6b3a1c;
+  border-radius: 0.3rem 0.9rem 0.9rem 0.3rem;
+  color: var(--ink);
+  background: linear-gradient(90deg, #6b3a1c30, transparent 1.4rem), #f6ecd4;
+}
+
+.book > *, .book > header > button { margin: 0 }
+.book > header { display: flex; align-items: center; justify-content: space-between }
+.book :is(h2, h3, p, ul) { margin: 0 }
+.book h2 { font: 600 1.75rem var(--font-heading) }
+.book h3 { font: 600 1.15rem var(--font-heading) }
+.book h3 small { font-size: 1em; font-style: italic; font-weight: 400 }
+.book ul { padding: 0; list-style: none }
+.book li { display: grid; margin: 0 }
+.book :is(input, select) { background-color: #fffaee }
+.book [role="tab"] { min-width: 0; min-height: 44px; font-size: clamp(0.8rem, 3.6vw, 1rem) }
+.book [role="tabpanel"] { display: grid; grid-template-columns: minmax(0, 1fr); gap: 0.7rem; padding: 0.8rem 0 0 }
+
+.caption, .finder { display: flex; flex-wrap: wrap; align-items: center; justify-content: space-between; gap: 0.4rem 1rem }
+.counts { color: var(--muted-foreground) }
+.pager { display: flex; align-items: center; gap: 0.2rem }
+.pager select { width: 9.5rem }
+.pager [aria-disabled="true"] { opacity: 0.35 }
+
+.trees { display: grid; grid-template-columns: repeat(10, minmax(0, 1fr)); gap: 0.3rem }
+@media (width < 46rem) { .trees { grid-template-columns: repeat(5, minmax(0, 1fr)) } }
+
+.book .entry {
+  display: flex;
+  flex-direction: column;
+  align-items: center;
+  justify-content: center;
+  gap: 0;
+  min-height: 4rem;
+  padding: 0.2rem 0;
+  border: 1px solid var(--border);
+  border-radius: 0.45rem;
+  font-size: 0.72rem;
+  line-height: 1.25;
+  color: var(--muted-foreground);
+}
+
+.entry strong { font: 600 1.15rem / 1.2 var(--font-heading) }
+.entry .state { display: flex; align-items: center; gap: 0.2em }
+.entry svg { flex: none; width: 1em; height: 1em }
+.book .is-begun { border: 1px dashed var(--rust); color: #7a330a; background: #fffaee }
+.book .is-solved { border-color: #2c6e3f; color: #1c4a29; background: #d5e4b8 }
+.book .is-unaided { border-color: #1c4a29; color: #ffe9a8; background: #27593a }
+@media (width < 25rem) { .trees svg { display: none } }
+.is-unaided svg { fill: currentColor }
+.book .entry:hover { box-shadow: 0 2px 6px #2e241650 }
+.book .entry[aria-current="true"] { box-shadow: 0 0 0 2px var(--ink) }
+.book .entry:focus-visible { outline: 3px solid var(--rust); outline-offset: 1px }
+
 /* A mouse in a large window gets slimmer tools, whose clear edges still take a press. */
 @media (width > 75rem) and (height >= 50rem) and (not (pointer: coarse)) {
   .toolbar .tool {
@@ -146,6 +220,7 @@ main { grid-area: main; padding: 0 2rem 1rem }
 @media (width <= 66rem), (height < 38rem) {
   .toolbar { gap: 0.2rem }
   .tool { flex: 1; flex-direction: column; gap: 0.1rem; min-width: 0; height: auto; padding: 0.35rem 0; font-size: 0.72rem }
+  .guides > button { flex-direction: column; gap: 0.1rem; height: auto; padding: 0.3rem 0.4rem; font-size: 0.72rem }
 
   /* A long title may take two lines once it has its badge, and that mustn't move the bark. */
   .heading { flex: none; gap: 0; height: 2.75rem; padding-top: 0 }
@@ -168,7 +243,7 @@ main { grid-area: main; padding: 0 2rem 1rem }
   }
 
   .page > header { flex-direction: column; align-items: start; justify-content: center; gap: 0.3rem; padding: 0 0 0 1rem }
-  .page > header > button { margin-left: -0.6rem }
+  .guides { margin-left: -0.4rem }
   h1 { font-size: clamp(2rem, min(7vw, 5.5dvh), 3.5rem); line-height: 1.05 }
   h1 small { display: block; font-size: 0.6em }
   main { padding: 0 0.4rem 0.6rem }
@@ -207,7 +282,8 @@ main { grid-area: main; padding: 0 2rem 1rem }
   }
 
   .page > header { flex-direction: column; padding: 0.5rem 0 0 }
-  .page > header > button { gap: 0.3rem; padding: 0 0.3rem; font-size: 0.8rem }
+  .guides { flex-direction: column }
+  .guides > button { flex-direction: row; justify-content: start; gap: 0.3rem; padding: 0.3rem; font-size: 0.8rem }
   h1 { font-size: 1.4rem; line-height: 1.05; text-align: center }
   h1 small { display: block; font-size: 0.6em }
   .trunk { mask-image: linear-gradient(transparent, black 1rem) }

@@ -3,6 +3,7 @@ import icons { Icon }
 import site
 import widgets/tabs
 import ./bark_view { Bark }
+import ./field_book { FieldBook }
 import ./forest { Tree, Wood }
 import ./game
 import ./help { Help }
@@ -22,7 +23,7 @@ view Page() {
     <title>"{game.tree.title()} · Shelves Around the Trunk"</title>
     <header>
       <h1>"Shelves " <small>"Around the Trunk"</small></h1>
-      <Help/>
+      <div class="guides"><FieldBook/><Help/></div>
     </header>
     <TurningTrunk key={game.tree.id()} tree={game.tree}/>
     <main>

@@ -113,3 +113,8 @@ pub fn Sitting.start_over(self) {
 }
 
 pub fn Sitting.badge(self) -> Text { @tab.texts(css("h2 .badge")).join("") }
+
+// What a screen reader calls each tree in one of the book's lists, such as ".trees".
+pub fn names_in_book(tab: BrowserTab, list: Str) -> List<Text> {
+  List.filled_by(tab.count(css("{list} li")), i => tab.name_of(css("{list} li:nth-child({i + 1}) button")))
+}

@@ -126,6 +126,33 @@ test "a desktop's window keeps the trunk and the bark where they've always been"
     == ["0 0 427 800", "463 224 780 447", "459 692 789 60"]
 }
 
+test "every part of the book can be reached in any window, with no sideways scrolling" {
+  set_time_limit(300s)
+  tab = sit_with(each(false, true), "birch-9990", 6, 4).tab
+  records = `"records":{"birch-9998":{},"birch-9999":{"hints":188}}`
+  tab.store(:local, "shelves", `{"solved":["birch-9998","birch-9999"],` + records + "}")
+  tab.click("Field book")
+  for screen in screens() {
+    tab.resize(screen.0, screen.1)
+    book = tab.bounding_box(css(".book"))
+    expect is_inside(book, screen)
+    expect not tab.overflows_horizontally(css("html, .book, .book :is(div, ul, button)"))
+    parts = tab.bounding_boxes(css(".book :is(h2, h3, p, button, select, input)"))
+    for i, part in parts {
+      expect book.x <= part.x and part.x + part.width <= book.x + book.width
+      expect not parts[..i].any(other => other.overlaps(part))
+    }
+  }
+
+  for (width, height) in [(360, 550), (660, 370)] {
+    tab.resize(width, height)
+    tab.scroll_by(css(".book"), 0.0, 2000.0)
+    expect is_inside(tab.bounding_box("Birch no. 9999, solved, 188 hints"), (width, height))
+    tab.scroll_by(css(".book"), 0.0, -2000.0)
+    expect is_inside(tab.bounding_box("Close"), (width, height))
+  }
+}
+
 test "the question of starting over fits, and a second tap on the tool can't answer yes" {
   set_time_limit(300s)
   lesson = sit_with(each(false, true), "hazel-4", 6, 3)

@@ -189,3 +189,10 @@ pub fn Progress.last_in(self, wood: Wood) -> Tree {
 pub fn Progress.solved_in(self, wood: Wood) -> Int {
   @solved.count(id => Tree.parse(id)?.wood == wood)
 }
+
+pub fn Progress.unaided_in(self, wood: Wood) -> Int {
+  claim result == @solved.count(id => Tree.parse(id)?.wood == wood and @is_unaided(id))
+  claim result <= @solved_in(wood)
+
+  @solved.count(id => Tree.parse(id)?.wood == wood and @records.get(id)?.is_free_of_hints() == true)
+}

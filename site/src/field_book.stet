@@ -1,0 +1,134 @@
+// The field book: a dialog that shows how far the player has got with each tree.
+import icons { Icon }
+import widgets/dialog
+import widgets/tabs
+import ./forest { Tree, Wood }
+import ./game
+import ./play/book { Entry, Leaf, State }
+
+pub view FieldBook() {
+  var is_open = false
+
+  fn choose(tree: Tree) {
+    @is_open = false
+    if tree != game.tree { game.open(tree) }
+  }
+
+  <button class="ghost" aria-label="Field book" on.click={@is_open = true}>
+    <Icon name={icons.notebook_text}/>
+    <span>"Field book"</span>
+  </button>
+  if @is_open {
+    <dialog.Dialog class="book light" aria-label="Field book" on.close={@is_open = false}>
+      <header>
+        <h2>"Field book"</h2>
+        <button class="ghost icon" aria-label="Close" on.click={@is_open = false}>
+          <Icon name={icons.x}/>
+        </button>
+      </header>
+      <Chapters on.choose={choose(value)}/>
+    </dialog.Dialog>
+  }
+}
+
+view Chapters(on.choose: Tree) {
+  var wood = game.tree.wood
+
+  <tabs.Tabs
+    id="chapters"
+    aria-label="Chapters"
+    items={Wood.all}
+    selected={@wood}
+    on.select={@wood = value}
+  >
+    view label(item) { {item.title} }
+  </tabs.Tabs>
+  <tabs.Panel id="chapters">
+    <WoodPages key={@wood.name} wood={@wood} on.choose={on.choose(value)}/>
+  </tabs.Panel>
+}
+
+view WoodPages(wood: Wood, on.choose: Tree) {
+  var leaf = Leaf.of(if wood == game.tree.wood { game.tree } else { game.progress.last_in(wood) })
+
+  <div class="caption">
+    <h3>"The {wood.fungus}" <small>" on {wood.name}"</small></h3>
+    <p class="counts">
+      "{game.progress.solved_in(wood)} solved, {game.progress.unaided_in(wood)} unaided"
+    </p>
+  </div>
+  <div class="finder">
+    <Pager leaf={edit @leaf}/>
+  </div>
+  <ul class="trees" aria-label="{wood.title} {span_of(@leaf)}">
+    for entry in @leaf.entries(game.progress) key entry.tree.number {
+      <li>
+        <TreeButton entry={entry} on.choose={on.choose(entry.tree)}>
+          "{entry.tree.number}"
+        </TreeButton>
+      </li>
+    }
+  </ul>
+}
+
+fn span_of(leaf: Leaf) -> Text { "{leaf.first()} to {leaf.last()}" }
+
+view Pager(edit leaf: Leaf) {
+  <div class="pager">
+    <Turn leaf={edit @leaf} pages={-1} label="Previous page">
+      <Icon name={icons.chevron_left}/>
+    </Turn>
+    <select
+      aria-label="Page"
+      value={@leaf.index}
+      on.change={@leaf = Leaf { ..@leaf, index: value }}
+    >
+      for other in Leaf.all_in(@leaf.wood) key other.index {
+        <option value="{other.index}">{span_of(other)}</option>
+      }
+    </select>
+    <Turn leaf={edit @leaf} pages={1} label="Next page"><Icon name={icons.chevron_right}/></Turn>
+  </div>
+}
+
+// At the end of a wood it isn't `disabled`, which would take the focus from someone on the keys.
+view Turn(edit leaf: Leaf, pages: Int, label: Str, children: view()) {
+  <button
+    class="ghost icon"
+    aria-label={label}
+    aria-disabled="{@leaf.turned(pages) is none}"
+    on.click={if @leaf.turned(pages) is some(next) { @leaf = next }}
+  >
+    children()
+  </button>
+}
+
+view TreeButton(entry: Entry, on.choose, children: view()) {
+  live hints = if entry.hints is some(count) and count > 0 {
+    count.with_noun("hint", "hints")
+  } else {
+    none
+  }
+
+  live label = "{entry.tree.title()}, {entry.state.name}"
+
+  <button
+    class="plain entry is-{entry.state.name}"
+    aria-label={if @hints is some(hints) { "{@label}, {hints}" } else { @label }}
+    aria-current="{entry.tree == game.tree}"
+    on.click={on.choose()}
+  >
+    <strong>children()</strong>
+    <span class="state"><StateIcon state={entry.state}/>{entry.state.name}</span>
+    if @hints is some(hints) { <span class="hints">{hints}</span> }
+  </button>
+}
+
+view StateIcon(state: State) {
+  match state {
+    :new => {}
+    :begun => <Icon name={icons.pencil}/>
+    :solved => <Icon name={icons.check}/>
+    :unaided => <Icon name={icons.star}/>
+  }
+}

@@ -1,0 +1,78 @@
+// What the field book says of each tree, and which trees are on each of its pages.
+import ../forest { Tree, Wood }
+import ./progress { Progress }
+
+pub type State = new | begun | solved | unaided
+
+// `hints` is none if the tree was played before hints were counted.
+pub data Entry { tree: Tree, state: State, hints: Size? }
+
+// Whether a tree has a stretch, a mark or a counted hint. That doesn't take its puzzle.
+fn has_work(progress: Progress, id: Str) -> Bool {
+  if progress.records.get(id) is some(record) and record.hints > 0 { return true }
+  board = progress.boards.get(id) else return false
+  board.reaches.any(reach => reach > 0) or not board.marks.is_empty()
+}
+
+fn known_hints(progress: Progress, id: Str) -> Size? {
+  record = progress.record_for(id)
+  if record.has_unknown_hints { none } else { record.hints }
+}
+
+pub fn entry_for(progress: Progress, tree: Tree) -> Entry {
+  spec is_won = progress.solved.has(tree.id())
+  claim result.tree == tree
+  claim (result.state is :solved | :unaided) == is_won
+  claim (result.state == :unaided) == (is_won and result.hints == 0)
+  claim (result.state == :unaided) == progress.is_unaided(tree.id())
+  claim if not is_won and progress.record_for(tree.id()).hints > 0 { result.state == :begun }
+
+  id = tree.id()
+  state: State = if progress.solved.has(id) {
+    if progress.is_unaided(id) { :unaided } else { :solved }
+  } else if has_work(progress, id) {
+    :begun
+  } else {
+    :new
+  }
+
+  Entry { tree, state, hints: known_hints(progress, id) }
+}
+
+const page_size = 50
+
+// A page of the book. A wood's first is number 0.
+pub data Leaf { wood: Wood, index: Int } where 0 <= index and index * page_size < wood.tree_count()
+
+pub fn Leaf.of(tree: Tree) -> Leaf {
+  claim result.wood == tree.wood and result.first() <= tree.number <= result.last()
+
+  Leaf { wood: tree.wood, index: (tree.number - 1) / page_size }
+}
+
+pub fn Leaf.all_in(wood: Wood) -> List<Leaf> {
+  List.filled_by(wood.tree_count().ceil_div(page_size), index => Leaf { wood, index })
+}
+
+pub fn Leaf.first(self) -> Int { @index * page_size + 1 }
+
+pub fn Leaf.last(self) -> Int { min(@first() + page_size - 1, @wood.tree_count()) }
+
+// The page that's this many further on, if the wood has one.
+pub fn Leaf.turned(self, pages: Int) -> Leaf? {
+  Leaf.of(try Tree.find(@wood, @first() + pages * page_size))
+}
+
+pub fn Leaf.entries(self, progress: Progress) -> List<Entry> {
+  claim result.size == @last() - @first() + 1
+  claim every i, entry in result {
+    entry.tree.wood == @wood
+      and entry.tree.number == @first() + i
+      and entry == entry_for(progress, entry.tree)
+  }
+
+  List.filled_by(@last() - @first() + 1, i => entry_for(progress, Tree {
+    wood: @wood,
+    number: @first() + i,
+  }))
+}

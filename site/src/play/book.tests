@@ -1,0 +1,85 @@
+import json
+import time { Date }
+import ../forest { puzzle_on }
+import ../rules/board { Board }
+import ../rules/shelf { Cell }
+import ./progress { SavedBoard }
+
+test "a wood's pages hold each of its trees once, in order, and turn from one to the next" {
+  wood = Wood.all[each(0..Wood.all.size)]
+  leaves = Leaf.all_in(wood)
+  numbers = leaves.flat_map(leaf => leaf.entries(Progress()).map(entry => entry.tree.number))
+  expect numbers == List.filled_by(if wood == :hazel { 4 } else { 9999 }, i => i + 1)
+  for i, leaf in leaves {
+    expect leaf.first() == 50 * i + 1
+    expect leaf.turned(1) == leaves.get(i + 1) and leaf.turned(-1) == leaves.get(i - 1)
+  }
+}
+
+type Layout = bare | marked | stretched | won
+type Step = lay(Layout) | hint | reload
+
+// What there was of a tree before hints were counted.
+type Past = nothing | saved(Layout)
+
+fn board_of(layout: Layout, tree: Tree) -> Board {
+  puzzle = puzzle_on(tree)
+  var board = Board(if layout == :won { puzzle.answer } else { puzzle.clues.buds })
+  if layout == :marked { board.set_mark(Cell { row: 0, column: 0 }, true) }
+  if layout == :stretched { board.stretch(board.trunk.ends()[1], 1) }
+  board
+}
+
+// The ticket's words, over all that has happened to a tree.
+fn expected_entry(tree: Tree, past: Past, steps: [Step]) -> Entry {
+  var layout = if past is :saved(saved) { saved } else { Layout.bare }
+  var is_won = layout == :won, hinted = List<Layout>()
+  for step in steps {
+    if step is :lay(next) { layout = next }
+    is_won = is_won or layout == :won
+    if step == :hint and not is_won and hinted.last() != layout { hinted.push(layout) }
+  }
+
+  state: State = if is_won {
+    if past == :nothing and hinted.is_empty() { :unaided } else { :solved }
+  } else {
+    if layout == :bare and hinted.is_empty() { :new } else { :begun }
+  }
+
+  Entry { tree, state, hints: if past == :nothing { hinted.size } else { none } }
+}
+
+fn read_progress(text: Str) -> Progress { json.try_decode<Progress>(text) else panic("{text}") }
+
+test "the book agrees with a plain history of two trees" (past: Past, steps: List<(Bool, Step)>) {
+  trees = [Tree { wood: :hazel, number: 1 }, Tree { wood: :hazel, number: 3 }]
+  var progress = Progress(), histories = [List<Step>(), List<Step>()]
+  if past is :saved(layout) {
+    board = json.encode(SavedBoard.of(board_of(layout, trees[0])))
+    solved = if layout == :won { `"hazel-1"` } else { "" }
+    progress = read_progress(`{"boards":{"hazel-1":` + board + `},"solved":[` + solved + "]}")
+  }
+
+  for (is_second, step) in steps {
+    tree = trees[Int(is_second)]
+    before = progress.board_on(tree, puzzle_on(tree).clues.buds)
+    match step {
+      :lay(layout) => {
+        won_on = if layout == :won { Date.of(2027, 1, 9) } else { none }
+        progress.record(tree, before, board_of(layout, tree), won_on)
+      }
+      :hint => progress.count_hint(tree, before)
+      :reload => progress = read_progress(json.encode(progress))
+    }
+
+    histories[Int(is_second)].push(step)
+    expected = [
+      expected_entry(trees[0], past, histories[0]),
+      expected_entry(trees[1], :nothing, histories[1]),
+    ]
+    expect trees.map(it => entry_for(progress, it)) == expected
+    expect progress.solved_in(:hazel) == expected.count(it => it.state is :solved | :unaided)
+    expect progress.unaided_in(:hazel) == expected.count(it => it.state == :unaided)
+    expect progress.unaided_in(:birch) == 0
+  }
+}

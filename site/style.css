@@ -172,7 +172,14 @@ main { grid-area: main; padding: 0 2rem 1rem }
 .pager { display: flex; align-items: center; gap: 0.2rem }
 .pager select { width: 9.5rem }
 .pager [aria-disabled="true"] { opacity: 0.35 }
+.number-box { display: flex; flex-flow: row nowrap; align-items: center; gap: 0.4rem; margin: 0 }
+.number-box label { font-weight: 400; white-space: nowrap }
+.number-box input { width: 5.5rem }
+.number-box button { margin: 0; color: #fffaee; background: #6b3a1c }
+#refusal { flex-basis: 100%; font-weight: 600; text-align: end; color: #a3211c }
+#refusal:empty { margin-top: -0.4rem }
 
+.begun { display: grid; grid-template-columns: repeat(auto-fill, minmax(min(100%, 21rem), 1fr)); gap: 0.3rem }
 .trees { display: grid; grid-template-columns: repeat(10, minmax(0, 1fr)); gap: 0.3rem }
 @media (width < 46rem) { .trees { grid-template-columns: repeat(5, minmax(0, 1fr)) } }
 
@@ -191,6 +198,8 @@ main { grid-area: main; padding: 0 2rem 1rem }
   color: var(--muted-foreground);
 }
 
+.book .begun .entry { flex-direction: row; gap: 0.6rem; min-height: 44px; padding: 0.2rem 0.7rem; font-size: 0.8rem }
+.begun strong { flex: 1; text-align: start }
 .entry strong { font: 600 1.15rem / 1.2 var(--font-heading) }
 .entry .state { display: flex; align-items: center; gap: 0.2em }
 .entry svg { flex: none; width: 1em; height: 1em }

@@ -31,21 +31,53 @@ pub view FieldBook() {
   }
 }
 
+type Chapter = wood(Wood) | begun
+
+const chapters = Wood.all.map(wood => Chapter.wood(wood)) + [Chapter.begun]
+
 view Chapters(on.choose: Tree) {
-  var wood = game.tree.wood
+  var chapter = Chapter.wood(game.tree.wood)
 
   <tabs.Tabs
     id="chapters"
     aria-label="Chapters"
-    items={Wood.all}
-    selected={@wood}
-    on.select={@wood = value}
+    items={chapters}
+    selected={@chapter}
+    on.select={@chapter = value}
   >
-    view label(item) { {item.title} }
+    view label(item) {
+      if item is :wood(wood) { {wood.title} } else { "Begun" }
+    }
   </tabs.Tabs>
   <tabs.Panel id="chapters">
-    <WoodPages key={@wood.name} wood={@wood} on.choose={on.choose(value)}/>
+    match @chapter {
+      :wood(wood) => <WoodPages key={wood.name} wood={wood} on.choose={on.choose(value)}/>
+      :begun => <BegunList on.choose={on.choose(value)}/>
+    }
   </tabs.Panel>
+}
+
+view BegunList(on.choose: Tree) {
+  live entries = book.begun(game.progress)
+
+  <div class="caption">
+    <h3>"Begun" <small>" and not yet won"</small></h3>
+    <p class="counts">{@entries.size.with_noun("tree", "trees")}</p>
+  </div>
+  if @entries.is_empty() {
+    <p class="empty">
+      "A tree is listed here once it has a stretch, a mark or a hint, until it's won."
+    </p>
+  }
+  <ul class="begun" aria-label="Begun" tabindex="-1">
+    for entry in @entries key entry.tree.id() {
+      <li>
+        <TreeButton entry={entry} on.choose={on.choose(entry.tree)}>
+          {entry.tree.title()}
+        </TreeButton>
+      </li>
+    }
+  </ul>
 }
 
 view WoodPages(wood: Wood, on.choose: Tree) {
@@ -59,6 +91,7 @@ view WoodPages(wood: Wood, on.choose: Tree) {
   </div>
   <div class="finder">
     <Pager leaf={edit @leaf}/>
+    <NumberBox wood={wood} on.choose={on.choose(value)}/>
   </div>
   <ul class="trees" aria-label="{wood.title} {span_of(@leaf)}">
     for entry in @leaf.entries(game.progress) key entry.tree.number {
@@ -69,6 +102,32 @@ view WoodPages(wood: Wood, on.choose: Tree) {
       </li>
     }
   </ul>
+}
+
+view NumberBox(wood: Wood, on.choose: Tree) {
+  var typed = ""
+  var is_refused = false
+
+  fn go() {
+    if book.typed_tree(wood, @typed) is some(tree) { on.choose(tree) } else { @is_refused = true }
+  }
+
+  <form class="number-box" on.submit={go()}>
+    <label for="tree-number">"Tree number"</label>
+    <input
+      id="tree-number"
+      inputmode="numeric"
+      autocomplete="off"
+      aria-invalid="{@is_refused}"
+      aria-describedby="refusal"
+      value={edit @typed}
+      on.input={@is_refused = false}
+    />
+    <button>"Open"</button>
+  </form>
+  <p id="refusal" role="alert">
+    if @is_refused { "{wood.title} has trees 1 to {wood.tree_count()}." }
+  </p>
 }
 
 fn span_of(leaf: Leaf) -> Text { "{leaf.first()} to {leaf.last()}" }

@@ -1,9 +1,11 @@
-import test_tabs { css, open_blank_tab, open_tab, role, wait }
+import test_tabs { TestColor, css, open_blank_tab, open_tab, role, wait }
 import ./helpers { Sitting, first_birch, names_in_book, sit_at }
 
 with test_tabs
 
 const counts = css(".book .counts")
+
+fn chapter(title: Str) -> Text { css(".book [role=tab]", text: title) }
 
 // Opens the book to read what it says of one of the first 50 trees, and of their wood.
 fn look_up(sitting: Sitting, number: Int) -> List<Text> {
@@ -35,7 +37,7 @@ test "the book opens at the current tree's page, without waiting for its puzzle"
   expect names_in_book(tab, ".trees") == new_oaks(9951, 49)
   expect tab.attribute("Next page", "aria-disabled") == "true"
 
-  tab.click(css(".book [role=tab]", text: "Lessons"))
+  tab.click(chapter("Lessons"))
   expect tab.texts(css(".trees strong")) == ["1", "2", "3", "4"]
   expect tab.texts(css(".book option")) == ["1 to 4"]
   expect tab.is_visible("Lesson 4: Around the back, new")
@@ -168,4 +170,68 @@ test "the keys alone can reach any wood, page and tree" {
   while not tab.is_focused("Beech no. 9952, new") { tab.press("tab") }
   tab.press("enter")
   expect tab.address() == "/?tree=beech-9952" and tab.is_focused("Field book")
+}
+
+fn first_row(oak: Sitting) -> List<TestColor> {
+  List.filled_by(12, column => oak.color("A1", across: 0.5 + F64(column), down: 0.76))
+}
+
+test "the box opens a tree of the wood that's shown, and refuses anything else" {
+  set_time_limit(120s)
+  oak = sit_at("oak-120", 12, 9)
+  tab = oak.tab
+  (colors, saved) = (first_row(oak), tab.stored(:local, "shelves"))
+  for button in ["Field book", chapter("Birch")] { tab.click(button) }
+  for typed in ["0", "10000", "2.5", "had", "a", ""] {
+    tab.type("Tree number", typed)
+    expect not tab.is_visible("Birch has trees 1 to 9999.")
+    tab.press("enter")
+    expect tab.texts(css(".book [role=alert]")) == ["Birch has trees 1 to 9999."]
+  }
+
+  wait(500ms)
+  expect tab.count(css(".message .hint")) == 0 and tab.stored(:local, "shelves") == saved
+  expect first_row(oak) == colors
+  tab.type("Tree number", "77")
+  tab.click("Open")
+  expect not tab.is_visible(role(:dialog)) and tab.texts(css("h2")) == ["Birch no. 77"]
+  tab.back()
+  expect tab.texts(css("h2")) == ["Oak no. 120"] and tab.address() == "/?tree=oak-120"
+}
+
+test "the Begun list has each tree with a mark or a hint, and the book leaves Redo alone" {
+  set_time_limit(120s)
+  oak = sit_at("oak-1", 12, 9)
+  tab = oak.tab
+  for button in ["Field book", chapter("Begun")] { tab.click(button) }
+  expect tab.texts(counts) == ["0 trees"] and tab.is_visible(css(".book .empty"))
+  tab.press("escape")
+  oak.tap("A1")
+  birch = Sitting { tab, girth: 6, height: 4 }
+  birch.go_to("birch-10")
+  birch.tap("A3")
+  birch.go_to("birch-2")
+  tab.click("Hint")
+  birch.go_to("birch-1")
+  birch.tap("A3")
+  for button in ["Undo", "Field book", chapter("Begun")] { tab.click(button) }
+  expect names_in_book(tab, ".begun")
+    == ["Birch no. 2, begun, 1 hint", "Birch no. 10, begun", "Oak no. 1, begun"]
+
+  for button in [chapter("Birch"), "Birch no. 1, new", "Redo"] { tab.click(button) }
+  birch.point_at("A3")
+  expect birch.message().starts_with("A3 is marked as bare.")
+  for button in ["Field book", chapter("Begun"), "Oak no. 1, begun"] { tab.click(button) }
+  expect tab.texts(css("h2")) == ["Oak no. 1"]
+}
+
+test "if another tab wins the begun tree that has the focus, the game's keys still do nothing" {
+  set_time_limit(120s)
+  (one, two) = (sit_at("hazel-1", 6, 2), first_birch())
+  one.tap("A2")
+  for button in ["Field book", chapter("Begun")] { two.tab.click(button) }
+  two.tab.focus("Lesson 1: Stretch a shelf, begun")
+  one.drag("B1", 2)
+  two.tab.press("h")
+  expect two.tab.texts(counts) == ["0 trees"] and two.tab.count(css(".message .hint")) == 0
 }

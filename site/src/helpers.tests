@@ -116,5 +116,14 @@ pub fn Sitting.badge(self) -> Text { @tab.texts(css("h2 .badge")).join("") }
 
 // What a screen reader calls each tree in one of the book's lists, such as ".trees".
 pub fn names_in_book(tab: BrowserTab, list: Str) -> List<Text> {
-  List.filled_by(tab.count(css("{list} li")), i => tab.name_of(css("{list} li:nth-child({i + 1}) button")))
+  List.filled_by(
+    tab.count(css("{list} li")),
+    i => tab.name_of(css("{list} li:nth-child({i + 1}) button")),
+  )
+}
+
+// Loads the page again at another address, such as "birch-2".
+pub fn Sitting.go_to(self, tree: Str) {
+  @tab.visit("/?tree={tree}")
+  wait(200ms)
 }

@@ -1,6 +1,6 @@
 // Whether the page fits its window.
 import random
-import test_tabs { BoundingBox, css, open_blank_tab, wait }
+import test_tabs { BoundingBox, BrowserTab, css, open_blank_tab, wait }
 import ./helpers { Sitting, bark, sit_at }
 
 with test_tabs
@@ -126,24 +126,26 @@ test "a desktop's window keeps the trunk and the bark where they've always been"
     == ["0 0 427 800", "463 224 780 447", "459 692 789 60"]
 }
 
+fn expect_book_fit(tab: BrowserTab, screen: Screen) {
+  tab.resize(screen.0, screen.1)
+  book = tab.bounding_box(css(".book"))
+  expect is_inside(book, screen)
+  expect not tab.overflows_horizontally(css("html, .book, .book :is(div, ul, button)"))
+  parts = tab.bounding_boxes(css(".book :is(h2, h3, p, label, button, select, input)"))
+  for i, part in parts {
+    expect book.x <= part.x and part.x + part.width <= book.x + book.width
+    expect not parts[..i].any(other => other.overlaps(part))
+  }
+}
+
 test "every part of the book can be reached in any window, with no sideways scrolling" {
   set_time_limit(300s)
   tab = sit_with(each(false, true), "birch-9990", 6, 4).tab
-  records = `"records":{"birch-9998":{},"birch-9999":{"hints":188}}`
+  records = `"records":{"hazel-4":{"hints":12},"birch-9998":{},"birch-9999":{"hints":188}}`
   tab.store(:local, "shelves", `{"solved":["birch-9998","birch-9999"],` + records + "}")
-  tab.click("Field book")
-  for screen in screens() {
-    tab.resize(screen.0, screen.1)
-    book = tab.bounding_box(css(".book"))
-    expect is_inside(book, screen)
-    expect not tab.overflows_horizontally(css("html, .book, .book :is(div, ul, button)"))
-    parts = tab.bounding_boxes(css(".book :is(h2, h3, p, button, select, input)"))
-    for i, part in parts {
-      expect book.x <= part.x and part.x + part.width <= book.x + book.width
-      expect not parts[..i].any(other => other.overlaps(part))
-    }
-  }
-
+  for button in ["Field book", "Open"] { tab.click(button) }
+  expect tab.is_visible("Birch has trees 1 to 9999.")
+  for screen in screens() { expect_book_fit(tab, screen) }
   for (width, height) in [(360, 550), (660, 370)] {
     tab.resize(width, height)
     tab.scroll_by(css(".book"), 0.0, 2000.0)
@@ -151,6 +153,10 @@ test "every part of the book can be reached in any window, with no sideways scro
     tab.scroll_by(css(".book"), 0.0, -2000.0)
     expect is_inside(tab.bounding_box("Close"), (width, height))
   }
+
+  tab.click(css("[role=tab]", text: "Begun"))
+  expect tab.is_visible("Lesson 4: Around the back, begun, 12 hints")
+  for screen in [(360, 550), (660, 370), (760, 600), (1280, 800)] { expect_book_fit(tab, screen) }
 }
 
 test "the question of starting over fits, and a second tap on the tool can't answer yes" {

@@ -39,6 +39,57 @@ pub fn entry_for(progress: Progress, tree: Tree) -> Entry {
   Entry { tree, state, hints: known_hints(progress, id) }
 }
 
+spec fn place_of(tree: Tree) -> (Int, Int) { (Int(tree.wood), tree.number) }
+
+// Whether these are all of the begun trees that come before a place in the woods.
+spec fn is_complete_before(entries: [Entry], progress: Progress, wood: Int, number: Int) -> Bool {
+  (every entry in entries { place_of(entry.tree) < (wood, number) }) and every tree: Tree {
+    if place_of(tree) < (wood, number) and entry_for(progress, tree).state == :begun {
+      entries.any(entry => entry.tree == tree)
+    }
+  }
+}
+
+// Every tree that's begun, in the woods' order and then by number.
+pub fn begun(progress: Progress) -> List<Entry> {
+  claim every entry in result {
+    entry.state == :begun and entry == entry_for(progress, entry.tree)
+  }
+
+  claim every later in 1..result.size {
+    place_of(result[later - 1].tree) < place_of(result[later].tree)
+  }
+
+  claim every tree: Tree {
+    if entry_for(progress, tree).state == :begun { result.any(entry => entry.tree == tree) }
+  }
+
+  // `entry_for` searches the list of wins, which is too slow to do for every tree.
+  won = Set.of(progress.solved)
+  var entries = List<Entry>()
+  for at, wood in Wood.all {
+    invariant is_complete_before(entries, progress, at, 1)
+
+    for number in 1..=wood.tree_count() {
+      invariant is_complete_before(entries, progress, at, number)
+
+      tree = Tree { wood, number }
+      if has_work(progress, tree.id()) and not won.has(tree.id()) {
+        entries.push(Entry { tree, state: :begun, hints: known_hints(progress, tree.id()) })
+      }
+    }
+  }
+
+  entries
+}
+
+// The tree whose number has been typed. Spaces around its digits don't matter.
+pub fn typed_tree(wood: Wood, typed: Str) -> Tree? {
+  claim if result is some(tree) { tree.wood == wood }
+
+  Tree.find(wood, try typed.trim().parse_digits(10))
+}
+
 const page_size = 50
 
 // A page of the book. A wood's first is number 0.

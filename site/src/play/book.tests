@@ -83,3 +83,38 @@ test "the book agrees with a plain history of two trees" (past: Past, steps: Lis
     expect progress.unaided_in(:birch) == 0
   }
 }
+
+test "a number is read only if it's all digits, and its wood has that tree" {
+  for typed in [
+    "",
+    " ",
+    "0",
+    "10000",
+    "2.5",
+    "had",
+    "-1",
+    "+7",
+    "7 7",
+    "1e3",
+    "7,",
+    "9".repeat(40),
+  ] {
+    expect typed_tree(:birch, typed) is none
+  }
+
+  expect ["1", " 77 ", "007", "9999"].map(it => typed_tree(:oak, it)?.id() else "")
+    == ["oak-1", "oak-77", "oak-7", "oak-9999"]
+  expect typed_tree(:hazel, "4") is not none and typed_tree(:hazel, "5") is none
+}
+
+test "the begun trees go by their woods' order and then by number, and nonsense isn't listed" {
+  ids = [
+    "oak-9999", "beech-1", "birch-10", "birch-010", "elm-3", "pine-5", "birch-9", "hazel-4",
+    "oak-2",
+  ]
+  boards = ids.map(id => `"` + id + `":{"reaches":[0,1]}`).join(",")
+  progress =
+    read_progress(`{"solved":["oak-2"],"boards":{"pine-1":{"reaches":[0,0]},` + boards + "}}")
+  expect begun(progress).map(entry => entry.tree.id())
+    == ["hazel-4", "birch-9", "birch-10", "beech-1", "pine-5", "oak-9999"]
+}

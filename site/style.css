@@ -164,8 +164,32 @@ main { grid-area: main; padding: 0 2rem 1rem }
 .book ul { padding: 0; list-style: none }
 .book li { display: grid; margin: 0 }
 .book :is(input, select) { background-color: #fffaee }
-.book [role="tab"] { min-width: 0; min-height: 44px; font-size: clamp(0.8rem, 3.6vw, 1rem) }
+.book [role="tab"] { flex: auto; min-width: 0; min-height: 44px; font-size: clamp(0.8rem, 3.6vw, 1rem) }
 .book [role="tabpanel"] { display: grid; grid-template-columns: minmax(0, 1fr); gap: 0.7rem; padding: 0.8rem 0 0 }
+
+.book .today {
+  display: grid;
+  grid-template-columns: 1fr auto 1fr;
+  align-items: center;
+  gap: 0.5rem 1rem;
+  margin: 0.5rem 0 0.3rem;
+  padding: 0.6rem 1rem;
+  border: 1px solid #b9852c80;
+  border-radius: 0.6rem;
+  background: linear-gradient(100deg, #f3cf85, #f7e2b0);
+}
+
+.today hgroup p { margin: 0; font-size: 0.85rem; color: #5c4a2c }
+.book .today .entry { min-height: 3.4rem; padding: 0.2rem 1.5rem; font-size: 0.8rem }
+.book .today .is-new { border-color: #6b3a1c; color: var(--ink); background: #fffaee }
+.run { display: flex; align-items: center; justify-self: end; gap: 0.4rem; color: #5c4a2c }
+.run.is-going { font-weight: 600; color: #1c4a29 }
+
+@media (width < 41.25rem) {
+  .book .today { grid-template-columns: minmax(0, 1fr); padding: 0.6rem }
+  .today hgroup { display: flex; flex-flow: row wrap; align-items: baseline; justify-content: space-between; gap: 0 0.5rem }
+  .run { justify-self: center }
+}
 
 .caption, .finder { display: flex; flex-wrap: wrap; align-items: center; justify-content: space-between; gap: 0.4rem 1rem }
 .counts { color: var(--muted-foreground) }
@@ -178,6 +202,10 @@ main { grid-area: main; padding: 0 2rem 1rem }
 .number-box button { margin: 0; color: #fffaee; background: #6b3a1c }
 #refusal { flex-basis: 100%; font-weight: 600; text-align: end; color: #a3211c }
 #refusal:empty { margin-top: -0.4rem }
+
+@media (width < 33rem) {
+  .finder > *, .finder :is(select, input) { flex-grow: 1 }
+}
 
 .begun { display: grid; grid-template-columns: repeat(auto-fill, minmax(min(100%, 21rem), 1fr)); gap: 0.3rem }
 .trees { display: grid; grid-template-columns: repeat(10, minmax(0, 1fr)); gap: 0.3rem }

@@ -1,10 +1,12 @@
 // The field book: a dialog that shows how far the player has got with each tree.
 import icons { Icon }
+import locale
 import widgets/dialog
 import widgets/tabs
 import ./forest { Tree, Wood }
 import ./game
 import ./play/book { Entry, Leaf, State }
+import ./play/daily
 
 pub view FieldBook() {
   var is_open = false
@@ -26,9 +28,39 @@ pub view FieldBook() {
           <Icon name={icons.x}/>
         </button>
       </header>
+      <Today on.choose={choose(value)}/>
       <Chapters on.choose={choose(value)}/>
     </dialog.Dialog>
   }
+}
+
+// This comes first in the book, and keeps up with the date while it's open.
+view Today(on.choose: Tree) {
+  var today = game.local_today()
+  live tree = daily.tree_on(@today)
+  live run = daily.run_of_days(game.progress, @today)
+
+  // One long sleep would miss midnight if the device slept too, or changed its time zone.
+  task follow_the_date {
+    loop {
+      await sleep(1s)
+      @today = game.local_today()
+    }
+  }
+
+  <section class="today" aria-labelledby="today-title">
+    <hgroup>
+      <h3 id="today-title">"Tree of the day"</h3>
+      <p>{locale.date(@today, :full)}</p>
+    </hgroup>
+    <TreeButton entry={book.entry_for(game.progress, @tree)} on.choose={on.choose(@tree)}>
+      {@tree.title()}
+    </TreeButton>
+    <p class="run" class.is-going={@run > 0}>
+      <Icon name={icons.sprout}/>
+      if @run == 0 { "No days in a row yet" } else { "{@run.with_noun("day", "days")} in a row" }
+    </p>
+  </section>
 }
 
 type Chapter = wood(Wood) | begun

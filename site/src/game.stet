@@ -5,6 +5,7 @@ import storage
 import time { Date }
 import worker
 import ./forest { Tree }
+import ./play/daily
 import ./play/play { Play }
 import ./play/progress { Progress }
 
@@ -12,9 +13,13 @@ live saved = storage.slot("shelves", Progress(), on.outside_change: follow_other
 
 pub live progress = @saved.value
 
+// "today" only stays in the address for a moment after the page loads, so midnight can't move it.
+var loaded_on = local_today()
+live asks_for_today = router.query("tree") == "today"
+
 // The address names the tree, so that it can be sent to a friend.
 live named_tree = Tree.parse(router.query("tree") else "")
-pub live tree = @named_tree else @progress.last_tree()
+pub live tree = if @asks_for_today { daily.tree_on(@loaded_on) } else { @named_tree else @progress.last_tree() }
 
 // This is none while the setter is at work.
 pub var current: Play? = none

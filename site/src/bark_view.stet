@@ -48,6 +48,7 @@ pub view Bark(play: Play) {
     @pointer = event.id
     @is_keyed = false
     spot = spot_of(event)
+    game.carry_on()
     game.make((edit it) => it.press(spot))
   }
 
@@ -79,6 +80,7 @@ pub view Bark(play: Play) {
     }
 
     @is_keyed = true
+    game.carry_on()
     event.prevent_default()
   }
 

@@ -19,7 +19,16 @@ live asks_for_today = router.query("tree") == "today"
 
 // The address names the tree, so that it can be sent to a friend.
 live named_tree = Tree.parse(router.query("tree") else "")
-pub live tree = if @asks_for_today { daily.tree_on(@loaded_on) } else { @named_tree else @progress.last_tree() }
+
+pub live tree = if @asks_for_today {
+  daily.tree_on(@loaded_on)
+} else {
+  @named_tree else @progress.last_tree()
+}
+
+// The tree that was opened in place of one that doesn't exist, until the player carries on.
+var stand_in: Tree? = none
+pub live is_stand_in = @stand_in == @tree
 
 // This is none while the setter is at work.
 pub var current: Play? = none
@@ -43,9 +52,13 @@ pub fn local_today() -> Date {
 
 pub fn open(chosen: Tree) { router.step("?tree={chosen.id()}") }
 
+// The player has used the bark or a tool, and so needn't be told of a bad address any longer.
+pub fn carry_on() { @stand_in = none }
+
 task name_the_tree {
   run while @named_tree is none
 
+  if router.query("tree") is not none and not @asks_for_today { @stand_in = @tree }
   router.replace("?tree={@tree.id()}")
 }
 
@@ -54,6 +67,7 @@ task set_puzzle {
 
   chosen = @tree
   @current = none
+  if @stand_in != chosen { @stand_in = none }
   @saved.change(it => it.visit(chosen))
 
   // If the worker can't be loaded, it's better to hold up the page than to have no puzzle.

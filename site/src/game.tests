@@ -1,5 +1,5 @@
-import test_tabs { role, wait }
-import ./helpers { first_birch, first_lesson }
+import test_tabs { css, role, wait }
+import ./helpers { bark, first_birch, first_lesson, sit_at }
 
 with test_tabs
 
@@ -57,4 +57,46 @@ test "the rules explain how hints are counted" {
     role(:dialog),
     "The tree is Unaided if you had no hint, and otherwise Solved.",
   )
+}
+
+const no_such_tree = "There's no such tree, so here's your last one."
+
+test "a bad address opens the last tree and says so, and one that names none says nothing" {
+  set_time_limit(120s)
+  birch = sit_at("birch-2", 6, 4)
+  for query in ["?tree=oak-10000", "?tree=elm-3", "?tree=", "", "?from=oak-3", "?tree=birch-2"] {
+    birch.tab.visit("/{query}")
+    wait(200ms)
+    expect birch.tab.texts(css("h2")) == ["Birch no. 2"] and birch.tab.address() == "/?tree=birch-2"
+    expect (birch.message() == no_such_tree)
+      == ["?tree=oak-10000", "?tree=elm-3", "?tree="].has(query)
+  }
+
+  birch.go_to("today")
+  expect birch.message().starts_with("Drag a shelf")
+}
+
+test "it says so until the player uses the bark or a tool, or changes tree" {
+  set_time_limit(180s)
+  birch = first_birch()
+  tab = birch.tab
+  birch.go_to("elm-3")
+  birch.point_at("B2")
+  for button in ["Field book", "Birch no. 1, new", "How to play", "Close"] { tab.click(button) }
+  for key in ["escape", "ctrl+z"] { tab.press(key) }
+  expect birch.message() == no_such_tree
+  match each("tap", "arrow", "key", "tool", "tree") {
+    "tap" => birch.tap("C1")
+    "arrow" => tab.press_in(bark, "right")
+    "key" => tab.press("h")
+    "tool" => tab.click("Roll left")
+    else => {
+      tab.click("Next tree")
+      expect birch.message() != no_such_tree
+      tab.back()
+    }
+  }
+
+  wait(200ms)
+  expect not ["", no_such_tree].has(birch.message())
 }

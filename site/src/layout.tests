@@ -119,6 +119,17 @@ test "so do the lessons with the longest advice and the longest title, before an
   expect bark_on_each_screen(lesson) == began
 }
 
+test "the badge of an unaided win and the word of a bad address leave the bark where it was" {
+  set_time_limit(300s)
+  lesson = sit_with(each(false, true), "hazel-4", 6, 3)
+  began = bark_on_each_screen(lesson)
+  lesson.tab.resize(1280, 800)
+  lesson.grow([".o.o==", "=o...=", "..o.o."])
+  lesson.go_to("elm-3")
+  expect lesson.badge() == "Unaided" and lesson.message().starts_with("There's no such tree")
+  expect bark_on_each_screen(lesson) == began
+}
+
 test "a desktop's window keeps the trunk and the bark where they've always been" {
   tab = sit_at("hazel-4", 6, 3).tab
   boxes = tab.bounding_boxes(css("canvas, .message"))

@@ -28,6 +28,7 @@ pub fn take_key(event: KeyEvent) {
 }
 
 fn perform(chosen: Action) {
+  if game.current is some(play) and is_possible(chosen, play) { game.carry_on() }
   game.make((edit play) => match chosen {
     :undo => play.undo()
     :redo => play.redo()

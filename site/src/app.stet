@@ -95,7 +95,11 @@ view Step(to: Tree?, label: Str, children: view()) {
 // There's always the one status line, so that a screen reader hears each change to it.
 view Message() {
   <div class="message">
-    <p role="status" class.triumph={game.is_solved and not game.is_stand_in} class.hint={game.current?.hint is not none}>
+    <p
+      role="status"
+      class.triumph={game.is_solved and not game.is_stand_in}
+      class.hint={game.current?.hint is not none}
+    >
       if game.is_stand_in {
         "There's no such tree, so here's your last one."
       } else if game.current is some(play) {

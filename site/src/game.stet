@@ -1,5 +1,4 @@
 // The state of the page: which tree is being played, and how far the player has got.
-import locale
 import router
 import storage
 import time { Date }
@@ -47,7 +46,7 @@ tested claim if @current is some(play) and play.hint is not none {
 pub live is_solved = @current?.is_solved() == true
 
 pub fn local_today() -> Date {
-  locale.local_date(Clock.now()) else panic("the browser doesn't know its own time zone")
+  time.date(Clock.now() + 1m * Window.utc_offset_minutes())
 }
 
 pub fn open(chosen: Tree) { router.step("?tree={chosen.id()}") }

@@ -45,9 +45,7 @@ tested claim if @current is some(play) and play.hint is not none {
 
 pub live is_solved = @current?.is_solved() == true
 
-pub fn local_today() -> Date {
-  time.date(Clock.now() + 1m * Window.utc_offset_minutes())
-}
+pub fn local_today() -> Date { time.date(Clock.now() + 1m * Window.utc_offset_minutes()) }
 
 pub fn open(chosen: Tree) { router.step("?tree={chosen.id()}") }
 

@@ -158,7 +158,13 @@ view NumberBox(wood: Wood, on.choose: Tree) {
     <button>"Open"</button>
   </form>
   <p id="refusal" role="alert">
-    if @is_refused { "{wood.title} has trees 1 to {wood.tree_count()}." }
+    if @is_refused {
+      if wood == :hazel {
+        "The lessons are 1 to {wood.tree_count()}."
+      } else {
+        "{wood.title} has trees 1 to {wood.tree_count()}."
+      }
+    }
   </p>
 }
 

@@ -199,6 +199,20 @@ test "the box opens a tree of the wood that's shown, and refuses anything else" 
   expect tab.texts(css("h2")) == ["Oak no. 120"] and tab.address() == "/?tree=oak-120"
 }
 
+test "the lessons' box refuses in words of its own" {
+  tab = open_tab("/")
+  tab.click("Field book")
+  for (title, typed, refusal) in [
+    ("Lessons", "5", "The lessons are 1 to 4."),
+    ("Birch", "0", "Birch has trees 1 to 9999."),
+  ] {
+    tab.click(chapter(title))
+    tab.type("Tree number", typed)
+    tab.press("enter")
+    expect tab.texts(css(".book [role=alert]")) == [refusal]
+  }
+}
+
 test "the Begun list has each tree with a mark or a hint, and the book leaves Redo alone" {
   set_time_limit(120s)
   oak = sit_at("oak-1", 12, 9)

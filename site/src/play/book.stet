@@ -7,9 +7,9 @@ pub type State = new | begun | solved | unaided
 // `hints` is none if the tree was played before hints were counted.
 pub data Entry { tree: Tree, state: State, hints: Size? }
 
-// Whether a tree has a stretch, a mark or a counted hint. That doesn't take its puzzle.
+// Whether a tree has a stretch, a mark or a fresh hint. That doesn't take its puzzle.
 fn has_work(progress: Progress, id: Str) -> Bool {
-  if progress.records.get(id) is some(record) and record.hints > 0 { return true }
+  if progress.records.get(id) is some(record) and record.has_fresh_hint() { return true }
   board = progress.boards.get(id) else return false
   board.reaches.any(reach => reach > 0) or not board.marks.is_empty()
 }
@@ -21,11 +21,16 @@ fn known_hints(progress: Progress, id: Str) -> Size? {
 
 pub fn entry_for(progress: Progress, tree: Tree) -> Entry {
   spec is_won = progress.solved.has(tree.id())
+  spec record = progress.record_for(tree.id())
   claim result.tree == tree
   claim (result.state is :solved | :unaided) == is_won
   claim (result.state == :unaided) == (is_won and result.hints == 0)
   claim (result.state == :unaided) == progress.is_unaided(tree.id())
-  claim if not is_won and progress.record_for(tree.id()).hints > 0 { result.state == :begun }
+  claim if not is_won and record.hints > 0 and record.times_forgotten == 0 {
+    result.state == :begun
+  }
+
+  claim if not is_won and record.has_fresh_hint() { result.state == :begun }
 
   id = tree.id()
   state: State = if progress.solved.has(id) {
@@ -37,6 +42,22 @@ pub fn entry_for(progress: Progress, tree: Tree) -> Entry {
   }
 
   Entry { tree, state, hints: known_hints(progress, id) }
+}
+
+// Forgetting makes a tree new and leaves the rest of the book alone, but is no way to an unaided
+// win.
+pub proof fn forgetting_is_fair(before: Progress, tree: Tree, other: Tree) {
+  require entry_for(before, tree).state == :begun
+
+  spec after = forgotten(before, tree)
+  claim entry_for(after, tree) == Entry { ..entry_for(before, tree), state: :new }
+  claim other.id() == tree.id() or entry_for(after, other) == entry_for(before, other)
+}
+
+spec fn forgotten(progress: Progress, tree: Tree) -> Progress {
+  var after = progress
+  after.forget(progress.question_about(tree))
+  after
 }
 
 spec fn place_of(tree: Tree) -> (Int, Int) { (Int(tree.wood), tree.number) }

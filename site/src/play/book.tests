@@ -17,7 +17,7 @@ test "a wood's pages hold each of its trees once, in order, and turn from one to
 }
 
 type Layout = bare | marked | stretched | won
-type Step = lay(Layout) | hint | reload
+type Step = lay(Layout) | hint | forget | reload
 
 // What there was of a tree before hints were counted.
 type Past = nothing | saved(Layout)
@@ -33,20 +33,26 @@ fn board_of(layout: Layout, tree: Tree) -> Board {
 // The ticket's words, over all that has happened to a tree.
 fn expected_entry(tree: Tree, past: Past, steps: [Step]) -> Entry {
   var layout = if past is :saved(saved) { saved } else { Layout.bare }
-  var is_won = layout == :won, hinted = List<Layout>()
+  var is_won = layout == :won, hinted = List<Layout>(), forgotten_hints = 0
   for step in steps {
     if step is :lay(next) { layout = next }
     is_won = is_won or layout == :won
     if step == :hint and not is_won and hinted.last() != layout { hinted.push(layout) }
+    if step == :forget and not is_won {
+      layout = :bare
+      forgotten_hints += hinted.size
+      hinted.clear()
+    }
   }
 
+  hints = forgotten_hints + hinted.size
   state: State = if is_won {
-    if past == :nothing and hinted.is_empty() { :unaided } else { :solved }
+    if past == :nothing and hints == 0 { :unaided } else { :solved }
   } else {
     if layout == :bare and hinted.is_empty() { :new } else { :begun }
   }
 
-  Entry { tree, state, hints: if past == :nothing { hinted.size } else { none } }
+  Entry { tree, state, hints: if past == :nothing { hints } else { none } }
 }
 
 fn read_progress(text: Str) -> Progress { json.try_decode<Progress>(text) else panic("{text}") }
@@ -69,6 +75,7 @@ test "the book agrees with a plain history of two trees" (past: Past, steps: Lis
         progress.record(tree, before, board_of(layout, tree), won_on)
       }
       :hint => progress.count_hint(tree, before)
+      :forget => progress.forget(progress.question_about(tree))
       :reload => progress = read_progress(json.encode(progress))
     }
 

@@ -16,12 +16,19 @@ pub data Record {
   // The tree was played before hints were counted, so it may have had more.
   has_unknown_hints: Bool = false,
 
-  // The board that the last counted hint was asked on. It's dropped at the win.
+  // The board that the last counted hint was asked on. It's dropped at the win, and when the tree
+  // is forgotten.
   last_hinted: SavedBoard? = none,
 
   // The player's own date. A win from before records were kept has none.
   won_on: Date? = none,
+
+  // This is how another tab learns that a tree was forgotten, even if its board was already bare.
+  times_forgotten: Size = 0,
 }
+
+// A tree as it was when the player was asked whether to forget it.
+pub data Question { tree: Tree, board: SavedBoard?, times_forgotten: Size }
 
 // Only this file can change it, so no other code can lose a win or a hint.
 pub type Progress {
@@ -96,6 +103,11 @@ pub fn Progress.record_for(self, id: Str) -> Record {
 
 pub fn Record.is_free_of_hints(self) -> Bool { @hints == 0 and not @has_unknown_hints }
 
+// Whether a hint has been counted on an unwon tree since it was last forgotten, if it ever was.
+pub fn Record.has_fresh_hint(self) -> Bool {
+  @hints > 0 and (@times_forgotten == 0 or @last_hinted is not none)
+}
+
 pub fn Progress.is_unaided(self, id: Str) -> Bool {
   @solved.has(id) and @record_for(id).is_free_of_hints()
 }
@@ -115,6 +127,9 @@ pub fn Progress.count_hint(edit self, tree: Tree, board: Board) {
 
   // Whether or not it adds one, the tree can no longer be won unaided.
   claim if is_shown and not @solved.has(tree.id()) { not @record_for(tree.id()).is_free_of_hints() }
+
+  // It makes a forgotten tree begun again.
+  claim if is_shown and not @solved.has(tree.id()) { @record_for(tree.id()).has_fresh_hint() }
   claim @solved == old @solved
   claim every id, saved in old @boards { @boards.get(id) == saved }
   claim every id: Text { id == tree.id() or @record_for(id) == old @record_for(id) }
@@ -168,6 +183,54 @@ pub fn Progress.record(edit self, tree: Tree, before: Board, after: Board, won_o
   }
 
   @boards[tree.id()] = SavedBoard.of(after)
+}
+
+pub fn Progress.question_about(self, tree: Tree) -> Question {
+  Question {
+    tree,
+    board: @boards.get(tree.id()),
+    times_forgotten: @record_for(tree.id()).times_forgotten,
+  }
+}
+
+// It no longer stands once another tab has changed the tree's board, won it or forgotten it.
+pub fn Question.stands_in(self, progress: Progress) -> Bool {
+  progress.question_about(@tree) == self and not progress.solved.has(@tree.id())
+}
+
+// Takes away a tree's stretches and marks. Its hints still count, since the player has seen them.
+pub fn Progress.forget(edit self, question: Question) {
+  spec id = question.tree.id()
+  spec was = old @record_for(id)
+  claim if old @boards.get(id) == question.board
+      and was.times_forgotten == question.times_forgotten
+      and not old @solved.has(id) {
+    @boards.get(id) == SavedBoard {}
+      and @record_for(id)
+        == Record { ..was, last_hinted: none, times_forgotten: @record_for(id).times_forgotten }
+      and @record_for(id).times_forgotten == was.times_forgotten + 1
+  } else {
+    identical(self, old self)
+  }
+
+  // No other tree is touched.
+  claim @solved == old @solved and @recent == old @recent
+  claim every other: Text {
+    other == id
+      or (@boards.get(other) == old @boards.get(other)
+        and @records.get(other) == old @records.get(other))
+  }
+
+  if not question.stands_in(self) { return }
+  record = @record_for(question.tree.id())
+  @records[question.tree.id()] = Record {
+    ..record,
+    last_hinted: none,
+    times_forgotten: record.times_forgotten + 1,
+  }
+
+  // An empty board stays, for the reason that `count_hint` saves one.
+  @boards[question.tree.id()] = SavedBoard {}
 }
 
 pub fn Progress.visit(edit self, tree: Tree) {

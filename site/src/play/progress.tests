@@ -48,7 +48,29 @@ test "a board is the same for a hint, in whatever order its marks were made" {
 test "if the page from before records saves over a hint, its tree still can't be won unaided" {
   var progress = Progress()
   progress.count_hint(first_tree, marked([]))
+  if each(false, true) { progress.forget(progress.question_about(first_tree)) }
   progress = Progress { ..progress, records: Map() }
   progress.record(first_tree, marked([]), marked([2]), Date.of(2027, 1, 9))
   expect progress.solved == ["hazel-1"] and not progress.is_unaided("hazel-1")
+}
+
+test "a yes forgets nothing once the tree has been changed, won or forgotten by another tab" {
+  var progress = Progress()
+  progress.count_hint(first_tree, marked([]))
+  progress.forget(progress.question_about(first_tree))
+  progress.count_hint(first_tree, marked([]))
+  question = progress.question_about(first_tree)
+  expect question.stands_in(progress)
+  match each("move", "win", "forget") {
+    "move" => progress.record(first_tree, marked([]), marked([2]), none)
+    "win" => progress.solved.push(first_tree.id())
+    else => {
+      progress.forget(question)
+      progress.count_hint(first_tree, marked([]))
+    }
+  }
+
+  before = copy progress
+  progress.forget(question)
+  expect not question.stands_in(before) and progress == before
 }

@@ -69,7 +69,8 @@ task set_puzzle {
 
   // If the worker can't be loaded, it's better to hold up the page than to have no puzzle.
   puzzle = await worker.run(() => forest.puzzle_on(chosen)) else forest.puzzle_on(chosen)
-  @current = Play(chosen, puzzle, @progress.board_on(chosen, puzzle.clues.buds))
+  board = @progress.board_on(chosen, puzzle.clues.buds)
+  @current = Play(chosen, puzzle, board, times_forgotten: times_forgotten(chosen))
 }
 
 // Every move and hint goes through here, so that none goes unsaved.
@@ -96,6 +97,8 @@ pub fn make(move: fn(edit Play)) {
 // If the same tree is open in two tabs, each takes up the other's moves.
 fn follow_other_tab() {
   var play = @current else return
-  play.take_up(@progress.board_on(play.tree, play.puzzle.clues.buds))
+  play.take_up(@progress.board_on(play.tree, play.puzzle.clues.buds), times_forgotten(play.tree))
   @current = play
 }
+
+fn times_forgotten(tree: Tree) -> Size { @progress.record_for(tree.id()).times_forgotten }

@@ -37,6 +37,9 @@ pub type Play {
   // The board that the player is being asked whether to clear.
   pub readonly asked_about: Board? = none,
   history: History<Board> = History.new(),
+
+  // What the tree's record said when this game last looked.
+  times_forgotten: Size,
 }
   // The hint on the screen is right for the board on the screen.
   claim if @hint is some(hint) {
@@ -59,10 +62,15 @@ pub type Play {
   // A solved puzzle has no gesture or hint that could spoil it.
   claim if @board.trunk == @puzzle.answer { @gesture is none and @hint is none }
 
-pub fn Play.new(tree: Tree, take puzzle: Puzzle, take board: Board) -> Play {
+pub fn Play.new(
+  tree: Tree,
+  take puzzle: Puzzle,
+  take board: Board,
+  times_forgotten: Size = 0,
+) -> Play {
   require puzzle.clues.buds.is_within(board.trunk)
 
-  Play { tree, puzzle, board }
+  Play { tree, puzzle, board, times_forgotten }
 }
 
 // The board that's on the screen.
@@ -147,12 +155,19 @@ fn Play.commit(edit self, board: Board) {
   @history.record(replace(edit @board, board))
 }
 
-// Follows another tab's moves. The steps to undo are forgotten, since they'd erase its work.
-pub fn Play.take_up(edit self, board: Board) {
+// Follows another tab's moves, or the forgetting of this tree, which may leave the board as it was.
+// The steps to undo are dropped, since they'd erase that tab's work or bring the forgotten back.
+pub fn Play.take_up(edit self, board: Board, times_forgotten: Size) {
   require @puzzle.clues.buds.is_within(board.trunk)
   claim @board == board and @roll == old @roll and @cursor == old @cursor
+  claim if board == old @board and times_forgotten == old @times_forgotten {
+    identical(self, old self)
+  } else {
+    not @can_undo() and not @can_redo() and @hint is none and @gesture is none
+  }
 
-  if board == @board { return }
+  if board == @board and times_forgotten == @times_forgotten { return }
+  @times_forgotten = times_forgotten
   @gesture = none
   @clear_remarks()
   @history.clear()

@@ -24,6 +24,7 @@ type Move =
   | start_over
   | undo
   | redo
+  | forget
 
 fn make(edit play: Play, move: Move) {
   match move {
@@ -52,6 +53,7 @@ fn make(edit play: Play, move: Move) {
     }
     :undo => play.undo()
     :redo => play.redo()
+    :forget => play.take_up(Board(play.puzzle.clues.buds), play.times_forgotten + 1)
   }
 }
 
@@ -68,6 +70,9 @@ test "after any moves, Undo and Redo agree with a plain list of boards" (moves: 
       at = max(at - 1, 0)
     } else if move == :redo {
       at = min(at + 1, boards.size - 1)
+    } else if move == :forget {
+      boards = [Board(puzzle.clues.buds)]
+      at = 0
     } else if play.board != before.board {
       expect move is :start_over | :clear_board or not before.is_solved()
       boards = boards[..at + 1] + [play.board]
@@ -77,6 +82,13 @@ test "after any moves, Undo and Redo agree with a plain list of boards" (moves: 
     expect play.board == boards[at]
     expect play.can_undo() == (at > 0) and play.can_redo() == (at < boards.size - 1)
     expect play.roll == before.roll + Int(move == :roll)
+
+    // Nothing is left of a forgotten game, even if its board was already bare.
+    if move == :forget {
+      expect play.hint is none and play.gesture is none
+      expect play.asked_about is none and play.blocked is none
+      continue
+    }
 
     // The question stays until it's answered or the board changes, and a yes needs it.
     is_answer = move is :keep_board | :clear_board | :start_over

@@ -207,7 +207,7 @@ main { grid-area: main; padding: 0 2rem 1rem }
   .finder > *, .finder :is(select, input) { flex-grow: 1 }
 }
 
-.begun { display: grid; grid-template-columns: repeat(auto-fill, minmax(min(100%, 21rem), 1fr)); gap: 0.3rem }
+.begun { display: grid; grid-template-columns: repeat(auto-fill, minmax(min(100%, 21rem), 1fr)); gap: 0.3rem 1rem }
 .trees { display: grid; grid-template-columns: repeat(10, minmax(0, 1fr)); gap: 0.3rem }
 @media (width < 46rem) { .trees { grid-template-columns: repeat(5, minmax(0, 1fr)) } }
 
@@ -227,6 +227,8 @@ main { grid-area: main; padding: 0 2rem 1rem }
 }
 
 .book .begun .entry { flex-direction: row; gap: 0.6rem; min-height: 44px; padding: 0.2rem 0.7rem; font-size: 0.8rem }
+.book .begun li { grid-template-columns: minmax(0, 1fr) auto; gap: 0.2rem }
+.book .forget { min-width: 44px; min-height: 44px; height: auto; margin: 0; padding: 0 0.6rem; font-size: 0.85rem; color: #7a330a }
 .begun strong { flex: 1; text-align: start }
 .entry strong { font: 600 1.15rem / 1.2 var(--font-heading) }
 .entry .state { display: flex; align-items: center; gap: 0.2em }
@@ -239,6 +241,10 @@ main { grid-area: main; padding: 0 2rem 1rem }
 .book .entry:hover { box-shadow: 0 2px 6px #2e241650 }
 .book .entry[aria-current="true"] { box-shadow: 0 0 0 2px var(--ink) }
 .book .entry:focus-visible { outline: 3px solid var(--rust); outline-offset: 1px }
+
+.book .question { color: var(--ink); background: #fffaee }
+.book .question h2 { margin-bottom: 0.5rem; font-size: 1.5rem }
+.book .question button { min-height: 44px }
 
 /* A mouse in a large window gets slimmer tools, whose clear edges still take a press. */
 @media (width > 75rem) and (height >= 50rem) and (not (pointer: coarse)) {

@@ -2,7 +2,7 @@
 import clock { FakeClock }
 import test_tabs { BrowserTab, css, open_blank_tab, wait }
 import time
-import ./helpers { Sitting }
+import ./helpers { Sitting, open_begun_list }
 
 with test_tabs, Clock = FakeClock { ms: 1_798_502_400_000 }
 
@@ -52,6 +52,17 @@ test "midnight changes what the book offers, but not the open tree" {
   expect tab.texts(css("h2")) == ["Oak no. 5009"]
   tab.back()
   expect tab.texts(css("h2")) == ["Pine no. 5008"]
+}
+
+test "the tree of the day is new as soon as it's forgotten" {
+  set_time_limit(120s)
+  wait_until("2027-01-09T12:00:00Z")
+  tab = open_today()
+  Sitting { tab, girth: 10, height: 7 }.tap("A1")
+  open_begun_list(tab)
+  expect tab.name_of(offer) == "Pine no. 5008, begun"
+  for button in ["Forget Pine no. 5008", "Forget it"] { tab.click(button) }
+  expect tab.name_of(offer) == "Pine no. 5008, new"
 }
 
 // Wins some trees late in the evening, when it's already the next day in UTC, and reads the run.

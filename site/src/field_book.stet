@@ -7,6 +7,7 @@ import ./forest { Tree, Wood }
 import ./game
 import ./play/book { Entry, Leaf, State }
 import ./play/daily
+import ./play/progress { Question }
 
 pub view FieldBook() {
   var is_open = false
@@ -91,6 +92,22 @@ view Chapters(on.choose: Tree) {
 
 view BegunList(on.choose: Tree) {
   live entries = book.begun(game.progress)
+  var question: Question? = none
+
+  fn close_question() {
+    asked = @question.take() else return
+
+    // "chapters-tab" is the id that the tabs give to the selected one.
+    Window.focus(
+      book.nearest(@entries, asked.tree).map(it => "forget-{it.id()}") else "chapters-tab"
+    )
+  }
+
+  task withdraw_question {
+    run while @question?.stands_in(game.progress) == false
+
+    close_question()
+  }
 
   <div class="caption">
     <h3>"Begun" <small>" and not yet won"</small></h3>
@@ -107,9 +124,48 @@ view BegunList(on.choose: Tree) {
         <TreeButton entry={entry} on.choose={on.choose(entry.tree)}>
           {entry.tree.title()}
         </TreeButton>
+        <button
+          id="forget-{entry.tree.id()}"
+          class="ghost forget"
+          aria-label="Forget {entry.tree.title()}"
+          on.click={@question = game.progress.question_about(entry.tree)}
+        >
+          "Forget"
+        </button>
       </li>
     }
   </ul>
+  if @question is some(question) {
+    <ForgetQuestion question={question} on.close={close_question()}/>
+  }
+}
+
+view ForgetQuestion(question: Question, on.close) {
+  fn forget(event: PointerEvent) {
+    // The question may open under the pointer, and the rest of a double click isn't an answer.
+    if event.click_count > 1 { return }
+    game.forget(question)
+    on.close()
+  }
+
+  <dialog.AlertDialog
+    class="question"
+    aria-labelledby="forget-title"
+    aria-describedby="forget-detail"
+    on.close={on.close()}
+  >
+    <h2 id="forget-title">"Forget {question.tree.title()}?"</h2>
+    <p id="forget-detail">
+      "It loses its stretches and marks. This can't be undone."
+      if not game.progress.record_for(question.tree.id()).is_free_of_hints() {
+        " Any hints still count, so it can't be won unaided."
+      }
+    </p>
+    <footer>
+      <button autofocus on.click={on.close()}>"Keep it"</button>
+      <button class="danger" on.click={forget(event)}>"Forget it"</button>
+    </footer>
+  </dialog.AlertDialog>
 }
 
 view WoodPages(wood: Wood, on.choose: Tree) {

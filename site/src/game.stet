@@ -6,7 +6,7 @@ import worker
 import ./forest { Tree }
 import ./play/daily
 import ./play/play { Play }
-import ./play/progress { Progress }
+import ./play/progress { Progress, Question }
 
 live saved = storage.slot("shelves", Progress(), on.outside_change: follow_other_tab())
 
@@ -91,6 +91,11 @@ pub fn make(move: fn(edit Play)) {
   // Saving may bring word of another tab's moves. So the move or the hint is only shown after that,
   // and gives way to them if they were on this tree.
   @current = play
+  follow_other_tab()
+}
+
+pub fn forget(question: Question) {
+  @saved.change(it => it.forget(question))
   follow_other_tab()
 }
 

@@ -76,5 +76,8 @@ view Controls() {
     <kbd>"Space"</kbd>
     " marks. On the trunk, the left and right arrows turn it."
   </p>
+  <p>
+    "To give a tree a fresh start, press Forget beside it in the field book's Begun list, which clears its stretches and marks for good, though its hints still count."
+  </p>
   <shortcuts.Sheet commands={toolbar.commands}/>
 }

@@ -118,8 +118,12 @@ pub fn Sitting.badge(self) -> Text { @tab.texts(css("h2 .badge")).join("") }
 pub fn names_in_book(tab: BrowserTab, list: Str) -> List<Text> {
   List.filled_by(
     tab.count(css("{list} li")),
-    i => tab.name_of(css("{list} li:nth-child({i + 1}) button")),
+    i => tab.name_of(css("{list} li:nth-child({i + 1}) .entry")),
   )
+}
+
+pub fn open_begun_list(tab: BrowserTab) {
+  for button in ["Field book", css(".book [role=tab]", text: "Begun")] { tab.click(button) }
 }
 
 // Loads the page again at another address, such as "birch-2".

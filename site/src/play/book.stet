@@ -104,6 +104,14 @@ pub fn begun(progress: Progress) -> List<Entry> {
   entries
 }
 
+// The tree itself if it's in the Begun list, or else the next one, or else the one before.
+pub fn nearest(entries: [Entry], tree: Tree) -> Tree? {
+  next = entries.first_where(
+    entry => (Int(entry.tree.wood), entry.tree.number) >= (Int(tree.wood), tree.number)
+  )
+  next?.tree else entries.last()?.tree
+}
+
 // The tree whose number has been typed. Spaces around its digits don't matter.
 pub fn typed_tree(wood: Wood, typed: Str) -> Tree? {
   claim if result is some(tree) { tree.wood == wood }

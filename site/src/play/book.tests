@@ -125,3 +125,13 @@ test "the begun trees go by their woods' order and then by number, and nonsense 
   expect begun(progress).map(entry => entry.tree.id())
     == ["hazel-4", "birch-9", "birch-10", "beech-1", "pine-5", "oak-9999"]
 }
+
+fn tree_named(id: Str) -> Tree { Tree.parse(id) else panic("{id}") }
+
+test "the nearest listed tree is the tree itself, or else the next, or else the last" {
+  entries = ["birch-2", "birch-10", "oak-1"].map(id => entry_for(Progress(), tree_named(id)))
+  ids = ["hazel-4", "birch-2", "birch-9", "birch-10", "beech-1", "oak-2"]
+  expect ids.map(id => nearest(entries, tree_named(id))?.id() else "")
+    == ["birch-2", "birch-2", "birch-10", "birch-10", "oak-1", "oak-1"]
+  expect nearest([], tree_named("oak-1")) is none
+}

@@ -1,0 +1,161 @@
+// Forgetting a tree from the field book's Begun list.
+import test_tabs { BrowserTab, css, role, wait }
+import ./helpers { Sitting, first_birch, names_in_book, open_begun_list, sit_at }
+
+with test_tabs
+
+const question = css(".book .question")
+const counts = css(".book .counts")
+const begun_tab = css(".book [role=tab]", text: "Begun")
+
+fn forget(tab: BrowserTab, title: Str) {
+  for button in ["Forget {title}", "Forget it"] { tab.click(button) }
+}
+
+fn is_marked(sitting: Sitting, cell: Str) -> Bool {
+  sitting.point_at(cell)
+  expect sitting.message().starts_with("{cell} is ")
+  sitting.message().starts_with("{cell} is marked as bare.")
+}
+
+fn is_fresh(tab: BrowserTab) -> Bool {
+  ["Undo", "Redo", "Start over"].all(tool => tab.is_disabled(tool)) and tab.is_enabled("Hint")
+}
+
+// Marks A3 on birch-2 and birch-10, and A1 on oak-1, which is left open under the Begun list.
+fn three_marks() -> Sitting {
+  birch = sit_at("birch-2", 6, 4)
+  birch.tap("A3")
+  birch.go_to("birch-10")
+  birch.tap("A3")
+  oak = Sitting { ..birch, girth: 12, height: 9 }
+  oak.go_to("oak-1")
+  oak.tap("A1")
+  open_begun_list(oak.tab)
+  oak
+}
+
+test "a forgotten tree is new, and the others keep their marks and their steps to undo" {
+  set_time_limit(120s)
+  oak = three_marks()
+  tab = oak.tab
+  tab.click("Forget Birch no. 10")
+  expect tab.name_of(question) == "Forget Birch no. 10?" and tab.is_focused("Keep it")
+  expect tab.texts(css(".question p"))
+    == ["It loses its stretches and marks. This can't be undone."]
+  tab.click("Forget it")
+  expect names_in_book(tab, ".begun") == ["Birch no. 2, begun", "Oak no. 1, begun"]
+  expect tab.texts(counts) == ["2 trees"] and tab.is_focused("Forget Oak no. 1")
+  tab.click(css(".book [role=tab]", text: "Birch"))
+  expect tab.is_visible("Birch no. 10, new")
+
+  for button in ["Close", "Undo"] { tab.click(button) }
+  expect not is_marked(oak, "A1")
+  tab.click("Redo")
+  expect is_marked(oak, "A1")
+  tab.reload()
+  wait(200ms)
+  expect is_marked(oak, "A1")
+  birch = Sitting { tab, girth: 6, height: 4 }
+  birch.go_to("birch-2")
+  expect is_marked(birch, "A3")
+  birch.go_to("birch-10")
+  expect not is_marked(birch, "A3") and is_fresh(tab)
+}
+
+test "by keys, Keep it and Escape change nothing, and the focus always has somewhere to go" {
+  set_time_limit(120s)
+  tab = three_marks().tab
+  saved = tab.stored(:local, "shelves")
+  while not tab.is_focused("Forget Birch no. 2") { tab.press("tab") }
+  for answer in ["enter", "escape"] {
+    for key in ["enter", "h", "ctrl+z"] { tab.press(key) }
+    expect tab.is_visible(question)
+    tab.press(answer)
+    expect not tab.is_visible(question) and tab.is_focused("Forget Birch no. 2")
+    expect tab.stored(:local, "shelves") == saved
+  }
+
+  while not tab.is_focused("Forget Oak no. 1") { tab.press("tab") }
+  for next in ["Forget Birch no. 10", "Forget Birch no. 2", begun_tab] {
+    for key in ["space", "tab", "enter"] { tab.press(key) }
+    expect tab.is_focused(next)
+  }
+
+  expect tab.texts(counts) == ["0 trees"]
+}
+
+test "the open tree stays open with nothing to undo or redo, and can still be won unaided" {
+  set_time_limit(120s)
+  birch = first_birch()
+  tab = birch.tab
+  birch.grow([".=o=.o", ".....o", "...o..", "..o..o"])
+  for cell in ["A3", "A4"] { birch.tap(cell) }
+  tab.click("Undo")
+  open_begun_list(tab)
+  forget(tab, "Birch no. 1")
+  tab.click("Close")
+  expect tab.address() == "/?tree=birch-1" and is_fresh(tab) and not is_marked(birch, "A3")
+  birch.tap("A3")
+  tab.click("Field book")
+  expect tab.is_visible("Birch no. 1, begun")
+  tab.click("Close")
+  birch.solve_first_birch()
+  tab.click("Field book")
+  expect tab.is_visible("Birch no. 1, unaided")
+}
+
+test "the question goes if another tab changes the board, and a yes clears that tab's too" {
+  set_time_limit(120s)
+  (one, two) = (first_birch(), first_birch())
+  two.tap("A3")
+  open_begun_list(one.tab)
+  one.tab.click("Forget Birch no. 1")
+  two.tap("A4")
+  expect not one.tab.is_visible(question) and one.tab.is_focused("Forget Birch no. 1")
+  expect is_marked(two, "A3") and is_marked(two, "A4")
+
+  // It doesn't come back with the board that it was asked about.
+  two.tab.click("Undo")
+  expect not one.tab.is_visible(question)
+  two.tab.click("Redo")
+  forget(one.tab, "Birch no. 1")
+  expect is_fresh(two.tab) and not is_marked(two, "A3")
+}
+
+test "it stays if another tab plays on another tree" {
+  set_time_limit(120s)
+  (one, two) = (first_birch(), sit_at("birch-2", 6, 4))
+  one.tap("A3")
+  open_begun_list(one.tab)
+  one.tab.click("Forget Birch no. 1")
+  two.tap("A3")
+  one.tab.click("Forget it")
+  expect names_in_book(one.tab, ".begun") == ["Birch no. 2, begun"]
+  expect is_marked(two, "A3") and two.tab.is_enabled("Undo")
+}
+
+test "a hinted tree is new once it's forgotten, but can't be won unaided" {
+  set_time_limit(120s)
+  birch = first_birch()
+  tab = birch.tab
+  tab.click("Hint")
+  open_begun_list(tab)
+  tab.click("Forget Birch no. 1")
+  expect tab.has_text(question, "Any hints still count, so it can't be won unaided.")
+  tab.click("Forget it")
+  expect tab.texts(counts) == ["0 trees"]
+  tab.reload()
+  wait(200ms)
+  tab.click("Field book")
+  expect tab.is_visible("Birch no. 1, new, 1 hint")
+  tab.click("Close")
+  birch.solve_first_birch()
+  expect birch.badge() == "Solved"
+}
+
+test "the rules mention forgetting" {
+  tab = first_birch().tab
+  tab.click("How to play")
+  expect tab.has_text(role(:dialog), "press Forget beside it in the field book's Begun list")
+}

@@ -141,9 +141,7 @@ view BegunList(on.choose: Tree) {
 }
 
 view ForgetQuestion(question: Question, on.close) {
-  fn forget(event: PointerEvent) {
-    // The question may open under the pointer, and the rest of a double click isn't an answer.
-    if event.click_count > 1 { return }
+  fn forget() {
     game.forget(question)
     on.close()
   }
@@ -163,7 +161,7 @@ view ForgetQuestion(question: Question, on.close) {
     </p>
     <footer>
       <button autofocus on.click={on.close()}>"Keep it"</button>
-      <button class="danger" on.click={forget(event)}>"Forget it"</button>
+      <button class="danger" on.click={forget()}>"Forget it"</button>
     </footer>
   </dialog.AlertDialog>
 }

@@ -1,5 +1,5 @@
 // Forgetting a tree from the field book's Begun list.
-import test_tabs { BrowserTab, css, role, wait }
+import test_tabs { BrowserTab, css, open_tab, role, wait }
 import ./helpers { Sitting, first_birch, names_in_book, open_begun_list, sit_at }
 
 with test_tabs
@@ -152,6 +152,103 @@ test "a hinted tree is new once it's forgotten, but can't be won unaided" {
   tab.click("Close")
   birch.solve_first_birch()
   expect birch.badge() == "Solved"
+}
+
+test "a board that was already bare loses its hint and its Redo too, in every tab" {
+  set_time_limit(120s)
+  (one, two) = (first_birch(), first_birch())
+  (tab, other) = each((one.tab, two.tab), (two.tab, one.tab))
+
+  // The second time, even the saved board is the same before and after.
+  for round in 1..=2 {
+    if round == 1 {
+      one.tap("A3")
+      one.tab.click("Undo")
+    }
+
+    one.tab.click("Hint")
+    expect one.tab.is_visible("Do it") and one.tab.is_enabled("Redo") == (round == 1)
+    open_begun_list(tab)
+    expect names_in_book(tab, ".begun")
+      == ["Birch no. 1, begun, {round.with_noun("hint", "hints")}"]
+    forget(tab, "Birch no. 1")
+    tab.click("Close")
+    expect is_fresh(tab) and is_fresh(other)
+  }
+
+  // Word of another tree doesn't make either tab drop its steps again.
+  one.tap("A3")
+  two.go_to("birch-2")
+  expect one.tab.is_enabled("Undo")
+}
+
+test "a tree from before the book can be forgotten before its puzzle is set, and isn't unaided" {
+  set_time_limit(120s)
+  tab = open_tab("/?tree=birch-1")
+  tab.set_frame_rate(10)
+  tab.store(:local, "shelves", `{"boards":{"birch-1":{"reaches":[0,1,0,0,0,0,0,0,0,0,0,0]}}}`)
+  open_begun_list(tab)
+  forget(tab, "Birch no. 1")
+  expect tab.texts(counts) == ["0 trees"] and tab.is_visible("Growing the fungi…")
+  tab.click("Close")
+  wait(200ms)
+  expect is_fresh(tab)
+  birch = Sitting { tab, girth: 6, height: 4 }
+  birch.solve_first_birch()
+  expect birch.badge() == "Solved"
+}
+
+test "a yes doesn't forget another tab's move that this one hadn't heard of" {
+  set_time_limit(120s)
+  birch = first_birch()
+  for cell in ["A3", "A4"] { birch.tap(cell) }
+  newer = birch.tab.stored(:local, "shelves")
+  birch.tab.click("Undo")
+  open_begun_list(birch.tab)
+  birch.tab.click("Forget Birch no. 1")
+  birch.tab.store(:local, "shelves", newer, is_heard: false)
+  birch.tab.click("Forget it")
+  expect birch.tab.is_focused("Forget Birch no. 1") and birch.tab.stored(:local, "shelves") == newer
+  birch.tab.click("Close")
+  expect is_marked(birch, "A3") and is_marked(birch, "A4")
+}
+
+test "if another tab wins or forgets the tree, the question goes and the focus stays in the book" {
+  set_time_limit(120s)
+  (lesson, tab) = (sit_at("hazel-1", 6, 2), first_birch().tab)
+  lesson.tab.click("Hint")
+  open_begun_list(tab)
+  tab.click("Forget Lesson 1: Stretch a shelf")
+  if each(true, false) {
+    lesson.drag("B1", 2)
+  } else {
+    open_begun_list(lesson.tab)
+    forget(lesson.tab, "Lesson 1: Stretch a shelf")
+  }
+
+  expect not tab.is_visible(question) and tab.is_focused(begun_tab)
+}
+
+test "neither a double click nor a press outside the question answers it" {
+  set_time_limit(120s)
+  birch = first_birch()
+  tab = birch.tab
+  birch.tap("A3")
+  saved = tab.stored(:local, "shelves")
+  tab.resize(360, 550)
+  open_begun_list(tab)
+  button = tab.bounding_box("Forget Birch no. 1")
+  tab.point_at("Forget Birch no. 1", 8.0, button.height - 8.0)
+  tab.double_click("Forget Birch no. 1")
+  wait(500ms)
+
+  // The yes opened under the pointer, but Stet drops the rest of a double click.
+  expect tab.bounding_box("Forget it").overlaps(button) and tab.is_focused("Keep it")
+  tab.point_at(question, -15.0, -150.0)
+  tab.pointer_down()
+  tab.pointer_up()
+  for key in ["h", "ctrl+z"] { tab.press(key) }
+  expect tab.is_visible(question) and tab.stored(:local, "shelves") == saved
 }
 
 test "the rules mention forgetting" {

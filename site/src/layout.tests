@@ -1,7 +1,7 @@
 // Whether the page fits its window.
 import random
 import test_tabs { BoundingBox, BrowserTab, css, open_blank_tab, wait }
-import ./helpers { Sitting, bark, sit_at }
+import ./helpers { Sitting, bark, open_begun_list, sit_at }
 
 with test_tabs
 
@@ -168,6 +168,36 @@ test "every part of the book can be reached in any window, with no sideways scro
   tab.click(css("[role=tab]", text: "Begun"))
   expect tab.is_visible("Lesson 4: Around the back, begun, 12 hints")
   for screen in [(360, 550), (660, 370), (760, 600), (1280, 800)] { expect_book_fit(tab, screen) }
+}
+
+test "the Forget buttons and their question fit, and are large enough for a finger" {
+  set_time_limit(300s)
+  lesson = sit_with(each(false, true), "hazel-4", 6, 3)
+  tab = lesson.tab
+  lesson.tap("A1")
+  tab.click("Hint")
+  oak = Sitting { tab, girth: 12, height: 9 }
+  oak.go_to("oak-9999")
+  oak.tap("C1")
+  open_begun_list(tab)
+  for screen in [(360, 550), (660, 370), (760, 600), (1280, 800)] {
+    expect_book_fit(tab, screen)
+    tab.scroll_by(css(".book"), 0.0, 2000.0)
+    rows = tab.bounding_boxes(css(".begun button"))
+    expect rows.size == 4 and rows.all(box => is_inside(box, screen))
+
+    tab.click("Forget Lesson 4: Around the back")
+    wait(500ms)
+    expect not tab.overflows_horizontally(css("html, .book, .question"))
+    parts = tab.bounding_boxes(css(".question :is(h2, p, button)"))
+    for i, part in parts {
+      expect is_inside(part, screen) and not parts[..i].any(other => other.overlaps(part))
+    }
+
+    buttons = tab.bounding_boxes(css(".forget, .question button"))
+    expect buttons.size == 4 and buttons.all(box => box.width >= 44.0 and box.height >= 44.0)
+    tab.click("Keep it")
+  }
 }
 
 test "the question of starting over fits, and a second tap on the tool can't answer yes" {

@@ -9,6 +9,7 @@ import ./game
 import ./help { Help }
 import ./hint_words
 import ./play/play { Play }
+import ./play/progress { Progress }
 import ./toolbar { PutHintAway, Toolbar }
 import ./trunk_view { TurningTrunk }
 import ./words
@@ -17,6 +18,10 @@ const config = site.Config { base: "./", wasm: ["site/src/solver/setter"] }
 
 // A new game has lost the player's place, so only opening a tree may start one.
 claim never uses Play.new except [game.set_puzzle]
+
+// Forgetting can't be undone, so only the question that asks first may do it.
+claim never uses Progress.forget except [game.forget]
+claim never uses game.forget except [field_book.ForgetQuestion]
 
 view Page() {
   <div class="page dark" class.solved={game.is_solved} on.keydown={toolbar.take_key(event)}>

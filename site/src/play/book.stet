@@ -44,18 +44,16 @@ pub fn entry_for(progress: Progress, tree: Tree) -> Entry {
   Entry { tree, state, hints: known_hints(progress, id) }
 }
 
-// Forgetting makes a tree new and leaves the rest of the book alone, but is no way to an unaided
-// win.
-pub proof fn forgetting_is_fair(before: Progress, tree: Tree, other: Tree) {
-  require entry_for(before, tree).state == :begun
-
-  spec after = forgotten(before, tree)
+// Forgetting makes a tree new, with the hints that it had, and leaves the rest of the book alone.
+pub proof fn forgetting_is_fair(before: Progress, after: Progress, tree: Tree, other: Tree) {
+  require entry_for(before, tree).state == :begun and forgotten(before, tree) == some(after)
   claim entry_for(after, tree) == Entry { ..entry_for(before, tree), state: :new }
-  claim other.id() == tree.id() or entry_for(after, other) == entry_for(before, other)
+  claim other == tree or entry_for(after, other) == entry_for(before, other)
 }
 
-spec fn forgotten(progress: Progress, tree: Tree) -> Progress {
-  var after = progress
+// Only the proof above calls this. The prover needs an optional of it, though it is never none.
+fn forgotten(progress: Progress, tree: Tree) -> Progress? {
+  var after = copy progress
   after.forget(progress.question_about(tree))
   after
 }

@@ -46,3 +46,34 @@ Each of these was seen. README.md names the second, third and fourth.
 - **A large save,** of 2,000 wins and 2,000 begun trees. A move, the Begun list and forgetting each took under half a second.
 
 A killed browser and a list of all 40,000 trees weren't tried.
+
+## 9 January 2027, a second review, at e529fb4
+
+The code is the same as above, so those three bugs stand, and weren't tried again. The released page was tried in headless Chromium, through DevTools. No real phone, screen reader or other browser was tried.
+
+### One more bug
+
+**4. If the browser's graphics restart, the puzzle goes blank, and the trunk disappears.** A browser can do that after a driver fault, or when it's short of memory. Nothing saved is lost.
+
+- **Input.** Start Chromium with its canvases on the GPU. Here that took `--use-gl=angle --use-angle=swiftshader --enable-unsafe-swiftshader --ignore-gpu-blocklist --enable-gpu-rasterization --enable-gpu`. Open `?tree=birch-1` at 390 by 664, with touch. Send DevTools' `Browser.crashGpuProcess`, and wait without touching the page.
+- **Right answer.** The bark and the trunk are drawn again. The browser gives both canvases back with `contextrestored`, and the rest of the page recovers. SPEC.md has the player stretch shelves "while a turning trunk shows the result".
+- **What it did.** After 30 seconds the bark's canvas was still empty, with no grid, shelves or clues, above "Drag a shelf to stretch it." A tap on the empty space marked A4, saved that, and brought the grid back without its grain. The trunk stayed missing, with its fungi turning in the air, until the next tree was opened. It was the same with a mouse at 800 by 620.
+
+### For the owner to decide
+
+Each of these was seen. README.md names the first and the last.
+
+- **A killed browser loses a win and its hint, without a word.** Birch-1 was hinted and won after a minute of play, and the browser was killed 20 seconds later. It came back unsolved, with an earlier board and no hints, so it could be won unaided. In a browser that had just started, a win was lost after 1 second, and kept after 10 and after 70.
+- **A stroke that runs off the canvas goes on round the trunk.** On birch-1 at 1100 by 750, mark A3, B3, E3 and F3. Press on B3, and sweep left to about 70 pixels past the canvas. E3 and F3, at the far side, are rubbed out too. Undo brings them back. A shelf has to wrap like that, but a brush needn't.
+- **With a larger font set in the browser, the page outgrows small windows.** At 20 pixels in place of 16, every tool is at least partly off the screen at 360 by 550 and 660 by 370, and the page scrolls. README.md's least sizes don't mention the font's size.
+- **With a light high-contrast theme, the columns' letters and rows' numbers are faint.** They stay pale green, on white, and every hint names cells by them.
+- **The Begun list took 15 seconds to open** with all 39,996 numbered trees in it. No player is likely to get there.
+
+### Tried, with nothing wrong
+
+- **Every numbered tree.** A native build set all 39,996, and hints finished each from a bare board. A separate checker agreed with every number, total and gap, and with rule 5. No beech, pine or oak repeats another. A separate search found just one solution for every beech and pine, and for 393 of oaks 5000 to 5399. It gave up on the other seven. The page showed the same clues as the native build for 24 trees.
+- **731 random actions in two tabs,** one with a mouse and one with touch. They took in drags, keys in the middle of a drag, hints, Undo, Start over, forgetting, Back and reloads. After each, both tabs' lists of clues matched a separate tally of the saved board, every hint and win was recorded, and no other tree had changed.
+- **The tree of the day and the run of days,** on a leap day, when the clocks change, where the number goes round in 2026 and 2040, and with a run of 425 days.
+- **The layout,** in about 200 windows each for an oak, a lesson and a long hint, with a mouse and with touch.
+- **Keys and dialogs.** Enter was held on Undo, "Next tree", "On to the next", "Clear the board" and the hint's close button, and an arrow on the woods' tabs. Also tried were a capital H, Undo on a Cyrillic keyboard, Back under the book and under the Forget question, and the game's keys after a click outside a question.
+- **A double tap on a tree in the book doesn't press the Hint button behind it,** with up to about half a second between the taps. Bug 1 was only seen to reach the bark.

@@ -1,5 +1,7 @@
 // What the page tests share. They work out where things are on the canvas for themselves.
-import test_tabs { BrowserTab, TestColor, css, open_tab, wait }
+import json
+import test_tabs { BrowserTab, TestColor, css, open_blank_tab, open_tab, wait }
+import ./play/progress { Progress }
 import ./rules/sketch
 
 pub const bark = css(".bark")
@@ -130,4 +132,65 @@ pub fn open_begun_list(tab: BrowserTab) {
 pub fn Sitting.go_to(self, tree: Str) {
   @tab.visit("/?tree={tree}")
   wait(200ms)
+}
+
+pub type Pointer = mouse | finger
+
+// Birch-1, in a browser of its own that has a touch screen if it's to be played by a finger.
+pub fn birch_for(pointer: Pointer, width: Int, height: Int, browser: Str = "tab") -> Sitting {
+  tab = open_blank_tab(browser: browser)
+  if pointer == :finger { tab.add_touch_screen() }
+  tab.resize(width, height)
+  tab.visit("/?tree=birch-1")
+  tab.set_frame_rate(10)
+  wait(200ms)
+  Sitting { tab, girth: 6, height: 4 }
+}
+
+// In pixels, from the window's top left corner.
+pub type Place = (F64, F64)
+
+pub fn middle_of(tab: BrowserTab, target: Str) -> Place {
+  box = tab.bounding_box(target)
+  (box.x + box.width / 2.0, box.y + box.height / 2.0)
+}
+
+// The topmost dialog, or else the page, with a place as it's measured from that one's corner.
+fn in_front(tab: BrowserTab, place: Place) -> (Text, F64, F64) {
+  dialog = css("dialog:not(:has(dialog))")
+  target = if tab.count(dialog) == 0 { css("html") } else { dialog }
+  box = tab.bounding_box(target)
+  (target, place.0 - box.x, place.1 - box.y)
+}
+
+// Presses whatever is at a place, and slides sideways by some pixels before letting go.
+pub fn press_at(tab: BrowserTab, pointer: Pointer, place: Place, slide: F64 = 0.0) {
+  (target, x, y) = in_front(tab, place)
+  if pointer == :mouse {
+    tab.point_at(target, x, y)
+    tab.pointer_down()
+    if slide != 0.0 { tab.point_at(target, x + slide, y) }
+    tab.pointer_up()
+  } else {
+    tab.finger_down(target, x, y)
+    if slide != 0.0 { tab.finger_move(target, x + slide, y) }
+    tab.finger_up()
+  }
+}
+
+pub fn press_twice(tab: BrowserTab, pointer: Pointer, place: Place, gap: Duration) {
+  press_at(tab, pointer, place)
+  wait(gap)
+  press_at(tab, pointer, place)
+}
+
+pub fn saved_in(tab: BrowserTab) -> Progress {
+  json.try_decode<Progress>(tab.stored(:local, "shelves") else "\{}") else panic("it's unreadable")
+}
+
+// The open tree's saved marks, such as "A1 C2". A claim in game.stet ties them to the screen.
+pub fn Sitting.marks(self) -> Text {
+  id = @tab.address().replace("/?tree=", "")
+  marks = saved_in(@tab).boards.get(id)?.marks else []
+  marks.map(((row, column)) => "{Char(u8('A' + column))}{row + 1}").sorted().join(" ")
 }

@@ -136,9 +136,9 @@ pub fn Sitting.go_to(self, tree: Str) {
 
 pub type Pointer = mouse | finger
 
-// Birch-1, in a browser of its own that has a touch screen if it's to be played by a finger.
-pub fn birch_for(pointer: Pointer, width: Int, height: Int, browser: Str = "tab") -> Sitting {
-  tab = open_blank_tab(browser: browser)
+// Birch-1, on a touch screen if it's to be played by a finger.
+pub fn birch_for(pointer: Pointer, width: Int, height: Int) -> Sitting {
+  tab = open_blank_tab()
   if pointer == :finger { tab.add_touch_screen() }
   tab.resize(width, height)
   tab.visit("/?tree=birch-1")
@@ -163,17 +163,17 @@ fn in_front(tab: BrowserTab, place: Place) -> (Text, F64, F64) {
   (target, place.0 - box.x, place.1 - box.y)
 }
 
-// Presses whatever is at a place, and slides sideways by some pixels before letting go.
+// Presses whatever is at a place, and slides by some pixels, both across and down, before letting go.
 pub fn press_at(tab: BrowserTab, pointer: Pointer, place: Place, slide: F64 = 0.0) {
   (target, x, y) = in_front(tab, place)
   if pointer == :mouse {
     tab.point_at(target, x, y)
     tab.pointer_down()
-    if slide != 0.0 { tab.point_at(target, x + slide, y) }
+    if slide != 0.0 { tab.point_at(target, x + slide, y + slide) }
     tab.pointer_up()
   } else {
     tab.finger_down(target, x, y)
-    if slide != 0.0 { tab.finger_move(target, x + slide, y) }
+    if slide != 0.0 { tab.finger_move(target, x + slide, y + slide) }
     tab.finger_up()
   }
 }

@@ -1,6 +1,6 @@
 // Double clicks, double taps and held keys, around the dialogs.
-import test_tabs { css, wait }
-import ./helpers { Pointer, birch_for, middle_of, press_twice }
+import test_tabs { BrowserTab, css, wait }
+import ./helpers { Place, Pointer, birch_for, middle_of, press_at, press_twice }
 
 with test_tabs
 
@@ -70,5 +70,54 @@ test "with no dialog involved, both halves of a double press count" {
   for marks in ["A3", "A3 A4", "A3"] {
     expect birch.marks() == marks
     tab.click("Undo")
+  }
+}
+
+// What a press could change: what's shown, what's saved, the focus, and how the book is scrolled.
+fn state_of(tab: BrowserTab) -> List<Text> {
+  focus = if tab.count(css(":focus")) == 1 { tab.name_of(css(":focus")) } else { "" }
+  scroll = if tab.count(css(".book")) == 1 { tab.bounding_box(css(".today")).y } else { 0.0 }
+  [tab.screen(), tab.stored(:local, "shelves") else "", focus, "{scroll}"]
+}
+
+// Every way to open or close a dialog by a press, in an order that can be played.
+const tour = [
+  "Start over", "Keep my board", "How to play", "Close", "How to play", "outside", "Field book",
+  "Close", "Field book", "outside", "Field book", "Birch no. 18, new", "Field book", "Open",
+  "Field book", "Forget Birch no. 3", "Keep it", "Forget Birch no. 2", "Forget it",
+  "Birch no. 1, begun", "Start over", "Clear the board", "Field book", "Birch no. 5059, new",
+]
+
+// Gets the book ready for a stop on the tour.
+fn prepare(tab: BrowserTab, stop: Str) {
+  if stop == "Open" { tab.type("Tree number", "9") }
+  if stop == "Forget Birch no. 3" { tab.click(css(".book [role=tab]", text: "Begun")) }
+}
+
+fn begin_birches(tab: BrowserTab, count: Int) {
+  boards = List.filled_by(
+    count,
+    i => `"birch-` + "{i + 1}" + `":{"reaches":[0,0,0,0,0,0,0,0,0,0,0,0],"marks":[[2,0]]}`,
+  )
+  tab.store(:local, "shelves", `{"boards":{` + boards.join(",") + "}}")
+}
+
+test "whatever opens or closes a dialog, a second press there changes nothing, even if it slides" {
+  set_time_limit(300s)
+  (pointer, width, height) = each((Pointer.mouse, 1100, 750), (Pointer.finger, 390, 800))
+  (gap, slide) = each((150ms, -70.0), (480ms, 0.0))
+  tab = birch_for(pointer, width, height).tab
+  begin_birches(tab, 14)
+  for stop in tour {
+    prepare(tab, stop)
+    wait(600ms)
+    place: Place = if stop == "outside" { (F64(width) - 4.0, 4.0) } else { middle_of(tab, stop) }
+    dialogs = tab.count(css("dialog"))
+    press_at(tab, pointer, place)
+    wait(gap)
+    expect tab.count(css("dialog")) != dialogs
+    once = state_of(tab)
+    press_at(tab, pointer, (place.0 - 3.0, place.1 + 3.0), slide: slide)
+    expect (stop, state_of(tab)) == (stop, once)
   }
 }

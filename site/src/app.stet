@@ -10,6 +10,7 @@ import ./help { Help }
 import ./hint_words
 import ./play/play { Play }
 import ./play/progress { Progress }
+import ./presses
 import ./toolbar { PutHintAway, Toolbar }
 import ./trunk_view { TurningTrunk }
 import ./words
@@ -24,7 +25,7 @@ claim never uses Progress.forget except [game.forget]
 claim never uses game.forget except [field_book.ForgetQuestion]
 
 view Page() {
-  <div class="page dark" class.solved={game.is_solved} on.keydown={toolbar.take_key(event)}>
+  <div class="page dark" class.solved={game.is_solved} on.keydown={toolbar.take_key(event)} on.mount={presses.drop_strays()}>
     <title>"{game.tree.title()} · Shelves Around the Trunk"</title>
     <header>
       <h1>"Shelves " <small>"Around the Trunk"</small></h1>

@@ -163,17 +163,17 @@ fn in_front(tab: BrowserTab, place: Place) -> (Text, F64, F64) {
   (target, place.0 - box.x, place.1 - box.y)
 }
 
-// Presses whatever is at a place, and slides by some pixels, both across and down, before letting go.
-pub fn press_at(tab: BrowserTab, pointer: Pointer, place: Place, slide: F64 = 0.0) {
+// Presses whatever is at a place, and may slide by some pixels before letting go.
+pub fn press_at(tab: BrowserTab, pointer: Pointer, place: Place, slide: Place? = none) {
   (target, x, y) = in_front(tab, place)
   if pointer == :mouse {
     tab.point_at(target, x, y)
     tab.pointer_down()
-    if slide != 0.0 { tab.point_at(target, x + slide, y + slide) }
+    if slide is some(by) { tab.point_at(target, x + by.0, y + by.1) }
     tab.pointer_up()
   } else {
     tab.finger_down(target, x, y)
-    if slide != 0.0 { tab.finger_move(target, x + slide, y + slide) }
+    if slide is some(by) { tab.finger_move(target, x + by.0, y + by.1) }
     tab.finger_up()
   }
 }

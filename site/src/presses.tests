@@ -74,7 +74,9 @@ test "with no dialog involved, both halves of a double press count" {
 }
 
 // What a press could change: what's shown, what's saved, the focus, and how the book is scrolled.
-fn state_of(tab: BrowserTab) -> List<Text> {
+fn state_of(tab: BrowserTab, pointer: Pointer) -> List<Text> {
+  // A mouse that rests on the bark has its cell described, with no press.
+  if pointer == :mouse and tab.count(css("dialog")) == 0 { tab.hover(css("h1")) }
   focus = if tab.count(css(":focus")) == 1 { tab.name_of(css(":focus")) } else { "" }
   scroll = if tab.count(css(".book")) == 1 { tab.bounding_box(css(".today")).y } else { 0.0 }
   [tab.screen(), tab.stored(:local, "shelves") else "", focus, "{scroll}"]
@@ -105,7 +107,7 @@ fn begin_birches(tab: BrowserTab, count: Int) {
 test "whatever opens or closes a dialog, a second press there changes nothing, even if it slides" {
   set_time_limit(300s)
   (pointer, width, height) = each((Pointer.mouse, 1100, 750), (Pointer.finger, 390, 800))
-  (gap, slide) = each((150ms, -70.0), (480ms, 0.0))
+  (gap, slides) = each((150ms, true), (480ms, false))
   tab = birch_for(pointer, width, height).tab
   begin_birches(tab, 14)
   for stop in tour {
@@ -116,8 +118,42 @@ test "whatever opens or closes a dialog, a second press there changes nothing, e
     press_at(tab, pointer, place)
     wait(gap)
     expect tab.count(css("dialog")) != dialogs
-    once = state_of(tab)
+    once = state_of(tab, pointer)
+    slide = if slides {
+      (-20.0, if place.1 < 100.0 { 70.0 } else { -70.0 })
+    } else {
+      none
+    }
+
     press_at(tab, pointer, (place.0 - 3.0, place.1 + 3.0), slide: slide)
-    expect (stop, state_of(tab)) == (stop, once)
+    expect (stop, state_of(tab, pointer)) == (stop, once)
+  }
+}
+
+test "a press that's further away or later counts, and so does a key" {
+  set_time_limit(120s)
+  birch = birch_for(:mouse, 1100, 750)
+  tab = birch.tab
+  birch.tap("A4")
+  tab.click("Start over")
+  wait(1s)
+
+  // Behind this is the strip that repeats F3, to the left of A3.
+  place = middle_of(tab, "Keep my board")
+  press_twice(tab, :mouse, place, 150ms)
+  match each("further", "later", "key") {
+    "further" => {
+      press_at(tab, :mouse, (place.0 + 45.0, place.1))
+      expect birch.marks() == "A3 A4"
+    }
+    "later" => {
+      wait(360ms)
+      press_at(tab, :mouse, place)
+      expect birch.marks() == "A4 F3"
+    }
+    else => {
+      tab.press_in("Undo", "enter")
+      expect birch.marks() == ""
+    }
   }
 }

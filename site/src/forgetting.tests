@@ -1,6 +1,8 @@
 // Forgetting a tree from the field book's Begun list.
 import test_tabs { BrowserTab, css, open_tab, role, wait }
-import ./helpers { Sitting, first_birch, names_in_book, open_begun_list, sit_at }
+import ./helpers {
+  Sitting, birch_for, first_birch, names_in_book, open_begun_list, press_twice, sit_at,
+}
 
 with test_tabs
 
@@ -249,6 +251,35 @@ test "neither a double click nor a press outside the question answers it" {
   tab.pointer_up()
   for key in ["h", "ctrl+z"] { tab.press(key) }
   expect tab.is_visible(question) and tab.stored(:local, "shelves") == saved
+}
+
+test "a slow double tap on any part of a Forget button forgets nothing" {
+  set_time_limit(300s)
+  (width, height) = each((360, 550), (390, 800), (660, 370))
+  birch = birch_for(:finger, width, height)
+  tab = birch.tab
+  for number in 1..=3 {
+    birch.go_to("birch-{number}")
+    birch.tap("A3")
+  }
+
+  saved = tab.stored(:local, "shelves")
+  open_begun_list(tab)
+  for number in 1..=3 {
+    button = "Forget Birch no. {number}"
+    tab.hover(button)
+    box = tab.bounding_box(button)
+    for (across, down) in [(0.1, 0.1), (0.9, 0.1), (0.1, 0.9), (0.9, 0.9), (0.5, 0.5)] {
+      wait(700ms)
+      press_twice(tab, :finger, (box.x + box.width * across, box.y + box.height * down), 700ms)
+      expect tab.stored(:local, "shelves") == saved
+      expect tab.name_of(question) == "{button}?"
+      tab.press("escape")
+    }
+  }
+
+  for button in ["Forget Birch no. 1", "Forget it"] { tab.tap(button) }
+  expect names_in_book(tab, ".begun") == ["Birch no. 2, begun", "Birch no. 3, begun"]
 }
 
 test "the rules mention forgetting" {

@@ -200,6 +200,32 @@ test "the Forget buttons and their question fit, and are large enough for a fing
   }
 }
 
+// The list only scrolls up and down, so what's clear of a button sideways is clear wherever it's
+// scrolled. The margin is for a finger, whose tap a browser moves to a button that's close by.
+test "in any window, the answers are well to one side of every Forget button" {
+  set_time_limit(300s)
+  tab = sit_with(each(false, true), "birch-1", 6, 4).tab
+
+  // The long list has a scroll bar, and the long question has the most lines.
+  (birches, title) = each((1, "Birch no. 1"), (40, "Lesson 4: Around the back"))
+  boards = List.filled_by(birches, i => `"birch-` + "{i + 1}" + `":{"reaches":[0,1]}`)
+  records = `"records":{"birch-1":{},"hazel-4":{"hints":1}}`
+  tab.store(:local, "shelves", `{"boards":{` + boards.join(",") + "}," + records + "}")
+  open_begun_list(tab)
+  tab.click("Forget {title}")
+  wait(500ms)
+  for screen in screens() + List.filled_by(30, i => (360 + 20 * i, 550)) {
+    tab.resize(screen.0, screen.1)
+    buttons = tab.bounding_boxes(css(".forget"))
+    for answer in tab.bounding_boxes(css(".question button")) {
+      expect buttons.all(
+        button => answer.x + answer.width + 20.0 <= button.x
+          or button.x + button.width + 20.0 <= answer.x
+      )
+    }
+  }
+}
+
 test "the question of starting over fits, and a second tap on the tool can't answer yes" {
   set_time_limit(300s)
   lesson = sit_with(each(false, true), "hazel-4", 6, 3)

@@ -244,7 +244,13 @@ main { grid-area: main; padding: 0 2rem 1rem }
 
 .book .question { color: var(--ink); background: #fffaee }
 .book .question h2 { margin-bottom: 0.5rem; font-size: 1.5rem }
-.book .question button { min-height: 44px }
+.book .question button { flex: none; min-height: 44px }
+
+/* The answers keep to one side of the Forget buttons, so that neither opens under a finger however
+   the list is scrolled. In a narrow window those are at the right, and in a wide one they may be
+   just left of the middle too. */
+.book .question footer { flex-flow: row nowrap; justify-content: end }
+@media (width <= 44rem) { .book .question footer { justify-content: start } }
 
 /* A mouse in a large window gets slimmer tools, whose clear edges still take a press. */
 @media (width > 75rem) and (height >= 50rem) and (not (pointer: coarse)) {

@@ -243,9 +243,7 @@ test "neither a double click nor a press outside the question answers it" {
   tab.point_at("Forget Birch no. 1", 8.0, button.height - 8.0)
   tab.double_click("Forget Birch no. 1")
   wait(500ms)
-
-  // The yes opened under the pointer, but Stet drops the rest of a double click.
-  expect tab.bounding_box("Forget it").overlaps(button) and tab.is_focused("Keep it")
+  expect not tab.bounding_box("Forget it").overlaps(button) and tab.is_focused("Keep it")
   tab.point_at(question, -15.0, -150.0)
   tab.pointer_down()
   tab.pointer_up()

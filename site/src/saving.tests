@@ -1,6 +1,7 @@
 // Saving again after a save has failed.
+import random
 import test_tabs { BrowserTab, wait }
-import ./helpers { first_birch, sit_at }
+import ./helpers { first_birch, saved_in, sit_at, totals_lesson }
 
 with test_tabs
 
@@ -51,4 +52,100 @@ test "if another tab has changed the same board, that one wins, and the hint sti
   reload(tab)
   tab.click("Field book")
   expect tab.is_visible("Birch no. 1, solved, 1 hint")
+}
+
+// Two lessons that are next to each other, with the cells that their answers leave bare.
+data Lesson { id: Text, answer: List<Text>, bare_cells: Text }
+
+const lessons = [
+  Lesson {
+    id: "hazel-3",
+    answer: ["...o==", ".=o=.o", ".o.=o."],
+    bare_cells: "A1 A2 A3 B1 C1 C3 E2 F3",
+  },
+  Lesson {
+    id: "hazel-4",
+    answer: [".o.o==", "=o...=", "..o.o."],
+    bare_cells: "A1 A3 B3 C1 C2 D2 D3 E2",
+  },
+]
+
+data Layout { marks: Size = 0, is_grown: Bool = false }
+
+// What's saved of a tree, or what a tab has done there and not yet saved.
+data Work { layout: Layout? = none, hints: Int = 0, is_won: Bool = false }
+
+// The ticket's words: a tab's save adds all that it has done, and a board that it has changed wins
+// over the other tab's. A won tree's record stands.
+fn save_work(edit saved: Work, edit own: Work, edit others: Work) {
+  if own.layout is not none and own.layout != saved.layout {
+    saved.layout = own.layout
+    others.layout = none
+  }
+
+  if not saved.is_won {
+    saved = Work { ..saved, hints: saved.hints + own.hints, is_won: own.is_won }
+  }
+
+  own = Work {}
+}
+
+fn work_in(tab: BrowserTab, id: Str) -> Work {
+  progress = saved_in(tab)
+  Work {
+    layout: progress.boards.get(id).map(board => Layout {
+      marks: board.marks.size,
+      is_grown: board.reaches.any(reach => reach > 0),
+    }),
+    hints: progress.record_for(id).hints,
+    is_won: progress.solved.has(id),
+  }
+}
+
+test "whatever two tabs do as the storage fills and empties, each move with room saves it all" {
+  set_time_limit(300s)
+  var rng = random.new(each(0..4))
+  sittings = [totals_lesson(), totals_lesson()]
+  var saved = [Work {}, Work {}], unsaved = [[Work {}, Work {}], [Work {}, Work {}]]
+  var open = [0, 0], cells_used = [0, 0]
+  for turn in 0..16 {
+    // At the end, each tab has a turn with room.
+    (who, is_full) = if turn >= 14 { (turn - 14, false) } else { (rng.below(2), rng.chance(0.6)) }
+    (sitting, tree) = (sittings[who], open[who])
+    sitting.tab.set_storage_full(is_full)
+    var work = unsaved[who][tree]
+    layout = work.layout else saved[tree].layout else Layout {}
+    cell = lessons[tree].bare_cells.words().list().get(cells_used[tree])
+    if layout.is_grown or cell is none or rng.chance(0.2) {
+      sitting.tab.click(if tree == 0 { "Next tree" } else { "Previous tree" })
+      wait(200ms)
+      open[who] = 1 - tree
+    } else if turn >= 5 and rng.chance(0.3) {
+      sitting.grow(lessons[tree].answer.map(row => row[..]))
+      work = Work { ..work, layout: Layout { ..layout, is_grown: true }, is_won: true }
+    } else if cell is some(name) {
+      // No cell is marked twice, so no hint is on the board of an earlier one.
+      sitting.tap(name)
+      cells_used[tree] += 1
+      work.layout = Layout { ..layout, marks: layout.marks + 1 }
+      if rng.chance(0.5) {
+        sitting.tab.press("h")
+        if not work.is_won { work.hints += 1 }
+      }
+    }
+
+    unsaved[who][tree] = work
+    if not is_full {
+      for i in 0..2 {
+        var own = unsaved[who][i], others = unsaved[1 - who][i]
+        save_work(edit saved[i], edit own, edit others)
+        unsaved[who][i] = own
+        unsaved[1 - who][i] = others
+      }
+
+      expect not sitting.tab.is_visible(notice)
+    }
+
+    expect lessons.map(lesson => work_in(sitting.tab, lesson.id)) == saved
+  }
 }

@@ -25,7 +25,12 @@ claim never uses Progress.forget except [game.forget]
 claim never uses game.forget except [field_book.ForgetQuestion]
 
 view Page() {
-  <div class="page dark" class.solved={game.is_solved} on.keydown={toolbar.take_key(event)} on.mount={presses.drop_strays()}>
+  <div
+    class="page dark"
+    class.solved={game.is_solved}
+    on.keydown={toolbar.take_key(event)}
+    on.mount={presses.drop_strays()}
+  >
     <title>"{game.tree.title()} · Shelves Around the Trunk"</title>
     <header>
       <h1>"Shelves " <small>"Around the Trunk"</small></h1>

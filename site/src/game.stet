@@ -1,4 +1,5 @@
 // The state of the page: which tree is being played, and how far the player has got.
+import json
 import router
 import storage
 import time { Date }
@@ -6,11 +7,22 @@ import worker
 import ./forest { Tree }
 import ./play/daily
 import ./play/play { Play }
-import ./play/progress { Progress, Question }
+import ./play/progress { Progress, Question, merged }
 
-live saved = storage.slot("shelves", Progress(), on.outside_change: follow_other_tab())
+const storage_key = "shelves"
 
-pub live progress = @saved.value
+live saved = storage.slot(storage_key, Progress(), on.outside_change: follow_other_tab())
+
+// `base` is what was stored when this tab last looked, and `ours` is that with the tab's own work.
+data Unsaved { base: Progress, ours: Progress }
+
+// After a failed save, the slot stops following other tabs, and can't add a change to what they've
+// saved. So until a save succeeds, that's done here.
+var unsaved: Unsaved? = none
+
+live other_tabs = storage.watch(storage_key, on.outside_change: follow_while_unsaved())
+
+pub live progress = @unsaved?.ours else @saved.value
 
 // "today" only stays in the address for a moment after the page loads, so midnight can't move it.
 var loaded_on = local_today()
@@ -65,7 +77,7 @@ task set_puzzle {
   chosen = @tree
   @current = none
   if @stand_in != chosen { @stand_in = none }
-  @saved.change(it => it.visit(chosen))
+  save((edit it) => it.visit(chosen))
 
   // If the worker can't be loaded, it's better to hold up the page than to have no puzzle.
   puzzle = await worker.run(() => forest.puzzle_on(chosen)) else forest.puzzle_on(chosen)
@@ -80,9 +92,9 @@ pub fn make(move: fn(edit Play)) {
   move(edit play)
   if play.board != before {
     won_on = if play.is_solved() { local_today() } else { none }
-    @saved.change(it => it.record(play.tree, before, play.board, won_on))
+    save((edit it) => it.record(play.tree, before, play.board, won_on))
   } else if play.hint is not none and not had_hint {
-    @saved.change(it => it.count_hint(play.tree, play.board))
+    save((edit it) => it.count_hint(play.tree, play.board))
   } else {
     @current = play
     return
@@ -95,7 +107,38 @@ pub fn make(move: fn(edit Play)) {
 }
 
 pub fn forget(question: Question) {
-  @saved.change(it => it.forget(question))
+  save((edit it) => it.forget(question))
+  follow_other_tab()
+}
+
+fn save(change: pure fn(edit Progress)) {
+  catch_up()
+  if @unsaved is some(unsaved) {
+    var ours = copy unsaved.ours
+    change(edit ours)
+    @saved.set(ours)
+  } else {
+    @saved.change(change)
+  }
+
+  @unsaved = if @saved.has_failed { Unsaved { base: stored(), ours: @saved.value } } else { none }
+}
+
+// As in the slot, a new book stands in for text that's missing or can't be read.
+fn stored() -> Progress {
+  text = Storage.get(:local, storage_key) else return Progress()
+  json.try_decode<Progress>(text) else Progress()
+}
+
+fn catch_up() {
+  Unsaved { base, ours } = @unsaved else return
+  theirs = stored()
+  @unsaved = Unsaved { base: theirs, ours: merged(base, ours, theirs) }
+}
+
+// This saves nothing, since a tab that nobody is using could then overwrite another's next move.
+fn follow_while_unsaved() {
+  catch_up()
   follow_other_tab()
 }
 

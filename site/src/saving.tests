@@ -54,6 +54,33 @@ test "if another tab has changed the same board, that one wins, and the hint sti
   expect tab.is_visible("Birch no. 1, solved, 1 hint")
 }
 
+test "another tab's first hint on a tree doesn't take away the moves that couldn't be saved" {
+  set_time_limit(120s)
+  (one, two) = (first_birch(), first_birch())
+  one.tab.set_storage_full(true)
+  one.tap("A3")
+  one.tab.set_storage_full(false)
+  two.tab.click("Hint")
+  one.tap("A4")
+  expect two.marks() == "A3 A4" and saved_in(two.tab).record_for("birch-1").hints == 1
+  one.tab.click("Undo")
+  one.tab.click("Undo")
+  expect two.marks() == ""
+}
+
+test "a tab that didn't hear of the other's save, or of an emptied storage, saves again too" {
+  set_time_limit(120s)
+  birch = first_birch()
+  take_unsaved_hint(birch.tab)
+  other = each(some(`{"solved":["birch-2"]}`), some("nonsense"), none)
+  birch.tab.store(:local, "shelves", other, is_heard: false)
+  birch.tap("A3")
+  saved = saved_in(birch.tab)
+  expect birch.marks() == "A3" and saved.record_for("birch-1").hints == 1
+  expect saved.solved.has("birch-2") == (other?.contains("birch-2") == true)
+  expect (birch.tab.stored(:local, "shelves.unread") == "nonsense") == (other == "nonsense")
+}
+
 // Two lessons that are next to each other, with the cells that their answers leave bare.
 data Lesson { id: Text, answer: List<Text>, bare_cells: Text }
 

@@ -11,7 +11,7 @@ pub data Entry { tree: Tree, state: State, hints: Size? }
 fn has_work(progress: Progress, id: Str) -> Bool {
   if progress.records.get(id) is some(record) and record.has_fresh_hint() { return true }
   board = progress.boards.get(id) else return false
-  board.reaches.any(reach => reach > 0) or not board.marks.is_empty()
+  not board.is_bare()
 }
 
 fn known_hints(progress: Progress, id: Str) -> Size? {

@@ -3,7 +3,7 @@ import time { Date }
 import ../forest { puzzle_on }
 import ../rules/board { Board }
 import ../rules/shelf { Cell }
-import ./progress { SavedBoard }
+import ./progress { SavedBoard, merged }
 
 test "a wood's pages hold each of its trees once, in order, and turn from one to the next" {
   wood = Wood.all[each(0..Wood.all.size)]
@@ -57,28 +57,33 @@ fn expected_entry(tree: Tree, past: Past, steps: [Step]) -> Entry {
 
 fn read_progress(text: Str) -> Progress { json.try_decode<Progress>(text) else panic("{text}") }
 
-test "the book agrees with a plain history of two trees" (past: Past, steps: List<(Bool, Step)>) {
-  trees = [Tree { wood: :hazel, number: 1 }, Tree { wood: :hazel, number: 3 }]
-  var progress = Progress(), histories = [List<Step>(), List<Step>()]
-  if past is :saved(layout) {
-    board = json.encode(SavedBoard.of(board_of(layout, trees[0])))
-    solved = if layout == :won { `"hazel-1"` } else { "" }
-    progress = read_progress(`{"boards":{"hazel-1":` + board + `},"solved":[` + solved + "]}")
-  }
+const trees = [Tree { wood: :hazel, number: 1 }, Tree { wood: :hazel, number: 3 }]
 
-  for (is_second, step) in steps {
-    tree = trees[Int(is_second)]
-    before = progress.board_on(tree, puzzle_on(tree).clues.buds)
-    match step {
-      :lay(layout) => {
-        won_on = if layout == :won { Date.of(2027, 1, 9) } else { none }
-        progress.record(tree, before, board_of(layout, tree), won_on)
-      }
-      :hint => progress.count_hint(tree, before)
-      :forget => progress.forget(progress.question_about(tree))
-      :reload => progress = read_progress(json.encode(progress))
+// The first of the trees has this past.
+fn progress_with(past: Past) -> Progress {
+  :saved(layout) = past else return Progress()
+  board = json.encode(SavedBoard.of(board_of(layout, trees[0])))
+  solved = if layout == :won { `"hazel-1"` } else { "" }
+  read_progress(`{"boards":{"hazel-1":` + board + `},"solved":[` + solved + "]}")
+}
+
+fn take_step(edit progress: Progress, tree: Tree, step: Step) {
+  before = progress.board_on(tree, puzzle_on(tree).clues.buds)
+  match step {
+    :lay(layout) => {
+      won_on = if layout == :won { Date.of(2027, 1, 9) } else { none }
+      progress.record(tree, before, board_of(layout, tree), won_on)
     }
+    :hint => progress.count_hint(tree, before)
+    :forget => progress.forget(progress.question_about(tree))
+    :reload => progress = read_progress(json.encode(progress))
+  }
+}
 
+test "the book agrees with a plain history of two trees" (past: Past, steps: List<(Bool, Step)>) {
+  var progress = progress_with(past), histories = [List<Step>(), List<Step>()]
+  for (is_second, step) in steps {
+    take_step(edit progress, trees[Int(is_second)], step)
     histories[Int(is_second)].push(step)
     expected = [
       expected_entry(trees[0], past, histories[0]),
@@ -89,6 +94,55 @@ test "the book agrees with a plain history of two trees" (past: Past, steps: Lis
     expect progress.unaided_in(:hazel) == expected.count(it => it.state == :unaided)
     expect progress.unaided_in(:birch) == 0
   }
+}
+
+test "work that's saved late ends as if it had been saved at once, and so does another tree's" (
+  past: Past,
+  earlier: List<Step>,
+  unsaved: List<Step>,
+  meanwhile: List<Step>,
+) {
+  var base = progress_with(past)
+  for step in earlier { take_step(edit base, trees[0], step) }
+  var ours = copy base, theirs = copy base
+  for step in unsaved { take_step(edit ours, trees[0], step) }
+  for step in meanwhile { take_step(edit theirs, trees[1], step) }
+  both = merged(base, ours, theirs)
+  for (tree, own) in [(trees[0], ours), (trees[1], theirs)] {
+    expect both.boards.get(tree.id()) == own.boards.get(tree.id())
+    expect both.record_for(tree.id()) == own.record_for(tree.id())
+    expect entry_for(both, tree) == entry_for(own, tree)
+  }
+}
+
+// The board and the entry that are left when two tabs have played the same marked tree.
+fn after_both(unsaved: [Step], meanwhile: [Step]) -> (Layout?, State, Size?) {
+  tree = trees[0]
+  var base = Progress()
+  take_step(edit base, tree, :lay(:marked))
+  var ours = copy base, theirs = copy base
+  for step in unsaved { take_step(edit ours, tree, step) }
+  for step in meanwhile { take_step(edit theirs, tree, step) }
+  both = merged(base, ours, theirs)
+  board = both.board_on(tree, puzzle_on(tree).clues.buds)
+  entry = entry_for(both, tree)
+  (Layout.all.first_where(layout => board_of(layout, tree) == board), entry.state, entry.hints)
+}
+
+test "on the same tree, the saved board wins, and the unsaved hints and win still count" {
+  expect after_both([:hint, :lay(:bare)], [:lay(:stretched)]) == (:stretched, :begun, 1)
+  expect after_both([:lay(:won)], [:lay(:stretched)]) == (:stretched, :unaided, 0)
+  expect after_both([:hint, :lay(:won)], [:forget]) == (:bare, :solved, 1)
+  expect after_both([:hint, :lay(:stretched)], [:forget]) == (:bare, :new, 1)
+  expect after_both([:forget], [:lay(:stretched)]) == (:stretched, :begun, 0)
+}
+
+test "a hint in each tab counts twice unless it's the same one, and a saved win's record stands" {
+  expect after_both([:hint], [:hint]) == (:marked, :begun, 1)
+  expect after_both([:lay(:stretched), :hint], [:hint]) == (:stretched, :begun, 2)
+  expect after_both([:lay(:won)], [:hint]) == (:won, :solved, 1)
+  expect after_both([:hint], [:lay(:won)]) == (:won, :unaided, 0)
+  expect after_both([:lay(:won)], [:hint, :lay(:won)]) == (:won, :solved, 1)
 }
 
 test "a number is read only if it's all digits, and its wood has that tree" {

@@ -5,6 +5,7 @@ import ../forest { Tree, Wood, first_tree }
 import ../rules/board { Board }
 import ../rules/shelf { Cell }
 import ../rules/trunk { Trunk }
+import ./standing { Standing }
 
 // The reach of each end, and the row and column of each mark.
 pub data SavedBoard { reaches: List<Int> = [], marks: List<(Int, Int)> = [] }
@@ -67,8 +68,10 @@ pub fn SavedBoard.of(board: Board) -> SavedBoard {
   }
 }
 
+pub fn SavedBoard.is_bare(self) -> Bool { @reaches.all(reach => reach <= 0) and @marks.is_empty() }
+
 // Marks are kept in the order that they were made, which the player can't see.
-fn SavedBoard.looks_like(self, other: SavedBoard) -> Bool {
+pub fn SavedBoard.looks_like(self, other: SavedBoard) -> Bool {
   @reaches == other.reaches
     and @marks.all(mark => other.marks.has(mark))
     and other.marks.all(mark => @marks.has(mark))
@@ -231,6 +234,52 @@ pub fn Progress.forget(edit self, question: Question) {
 
   // An empty board stays, for the reason that `count_hint` saves one.
   @boards[question.tree.id()] = SavedBoard {}
+}
+
+fn Progress.standing_of(self, id: Str) -> Standing {
+  Standing { board: @boards.get(id), record: @record_for(id), is_won: @solved.has(id) }
+}
+
+// Every move, hint and forgetting leaves its tree with a board, and changes that or its record.
+fn Progress.has_played_since(self, base: Progress, id: Str) -> Bool {
+  @boards.has(id)
+    and (@boards.get(id) != base.boards.get(id) or @records.get(id) != base.records.get(id))
+}
+
+// Adds a tab's unsaved work, which turned `base` into `ours`, to what other tabs have saved since.
+pub fn merged(base: Progress, ours: Progress, theirs: Progress) -> Progress {
+  claim every id: Text {
+    result.standing_of(id) == merged_standing(base, ours, theirs, id)
+  }
+
+  var both = copy theirs
+  if theirs.recent == base.recent { both.recent = ours.recent }
+  for id, _ in ours.boards {
+    invariant every other: Text {
+      both.standing_of(other)
+        == if _rest.has(other) {
+          theirs.standing_of(other)
+        } else {
+          merged_standing(base, ours, theirs, other)
+        }
+    }
+
+    if not ours.has_played_since(base, id) { continue }
+    tree = standing.merged(base.standing_of(id), ours.standing_of(id), theirs.standing_of(id))
+    if tree.board is some(board) { both.boards[id] = board }
+    both.records[id] = tree.record
+    if tree.is_won { both.solved.push_unique(id) }
+  }
+
+  both
+}
+
+spec fn merged_standing(base: Progress, ours: Progress, theirs: Progress, id: Str) -> Standing {
+  if ours.has_played_since(base, id) {
+    standing.merged(base.standing_of(id), ours.standing_of(id), theirs.standing_of(id))
+  } else {
+    theirs.standing_of(id)
+  }
 }
 
 pub fn Progress.visit(edit self, tree: Tree) {

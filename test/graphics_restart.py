@@ -10,6 +10,17 @@ FLAGS = """--headless --no-sandbox --remote-debugging-pipe --use-gl=angle --use-
   --enable-unsafe-swiftshader --ignore-gpu-blocklist --enable-gpu-rasterization --enable-gpu
   --disable-gpu-process-crash-limit --force-prefers-reduced-motion""".split()
 
+# The most that two PNGs differ by, in any color of any pixel.
+DIFFERENCE = """async (...pictures) => {
+  const [one, other] = await Promise.all(pictures.map(async text => {
+    const image = await createImageBitmap(new Blob([Uint8Array.from(atob(text), c => c.charCodeAt())]))
+    const pen = new OffscreenCanvas(image.width, image.height).getContext('2d', { willReadFrequently: true })
+    pen.drawImage(image, 0, 0)
+    return pen.getImageData(0, 0, image.width, image.height).data
+  }))
+  return one.reduce((most, value, i) => Math.max(most, Math.abs(value - other[i])), 0)
+}"""
+
 
 class Browser:
     """One tab, driven through the DevTools pipe, which Chromium has as files 3 and 4."""
@@ -40,7 +51,8 @@ class Browser:
                 return reply["result"]
 
     def ask(self, code):
-        return self.call("Runtime.evaluate", expression=code, returnByValue=True)["result"].get("value")
+        reply = self.call("Runtime.evaluate", expression=code, returnByValue=True, awaitPromise=True)
+        return reply["result"].get("value")
 
     def box(self, selector):
         return self.ask(f"document.querySelector('{selector}')?.getBoundingClientRect().toJSON()")
@@ -52,8 +64,15 @@ class Browser:
             self.call("Input.dispatchMouseEvent", type=kind, x=x, y=y, button="left", clickCount=1)
 
     # Reading a canvas's own pixels would take it off the GPU, so this looks at the screen.
-    def picture(self):
-        return self.call("Page.captureScreenshot")["data"]
+    def pictures(self):
+        boxes = self.ask("[...document.querySelectorAll('canvas')]"
+                         ".map(it => it.getBoundingClientRect().toJSON())")
+        return [self.call("Page.captureScreenshot", clip={**box, "scale": 1})["data"] for box in boxes]
+
+    # A new graphics process may round a few pixels the other way.
+    def shows(self, pictures):
+        return all(self.ask(f"({DIFFERENCE})('{now}', '{before}')") <= 2
+                   for now, before in zip(self.pictures(), pictures, strict=True))
 
 
 def wait_until(what, condition):
@@ -63,11 +82,11 @@ def wait_until(what, condition):
         time.sleep(0.2)
 
 
-def still_picture(browser):
-    pictures = []
-    wait_until("the page is still", lambda: pictures.append(browser.picture())
-               or pictures[-4:] == [pictures[-1]] * 4)
-    return pictures[-1]
+def still_pictures(browser):
+    seen = []
+    wait_until("the canvases are still",
+               lambda: seen.append(browser.pictures()) or seen[-3:] == [seen[-1]] * 3)
+    return seen[-1]
 
 
 def restart_graphics(browser):
@@ -88,15 +107,26 @@ def check(browser, address):
         browser.click(".bark", 1.45 / 7.5, (0.95 + row) / 5.3)
     for tool in ["Undo", "Hint"]:
         browser.click(f"[aria-label={tool}]")
-    picture, before = still_picture(browser), saved()
-
-    for when in ["the first restart", "a second restart"]:
+    pictures, before = still_pictures(browser), saved()
+    for when in ["the first restart", "a second restart", "a restart under the book"]:
+        if "book" in when:
+            browser.click('[aria-label="Field book"]')
         restart_graphics(browser)
-        wait_until(f"the page looks as it did, after {when}", lambda: browser.picture() == picture)
+        if "book" in when:
+            browser.click("[aria-label=Close]")
+        wait_until(f"both look as they did, after {when}", lambda: browser.shows(pictures))
 
     assert saved() == before and marks() == [[2, 0]], "what's saved has changed"
     browser.click("[aria-label=Redo]")
     wait_until("Redo brings A4 back", lambda: marks() == [[2, 0], [3, 0]])
+
+    # An oak has the other kind of grain, and its canvases are newer than the page.
+    browser.click("[role=tab]:last-of-type")
+    wait_until("the oak is set",
+               lambda: browser.ask("document.title").startswith("Oak") and browser.box(".bark"))
+    pictures = still_pictures(browser)
+    restart_graphics(browser)
+    wait_until("the oak looks as it did", lambda: browser.shows(pictures))
 
 
 class QuietHandler(http.server.SimpleHTTPRequestHandler):

@@ -84,17 +84,26 @@ pub view Bark(play: Play) {
     event.prevent_default()
   }
 
-  // Paints the canvas again whenever its picture or its size has changed.
+  // The browser's graphics have restarted, and taken the canvas's pixels or its texture's. Those
+  // may come back in either order.
+  var is_wiped = false
+
+  // Paints the canvas again whenever its picture or its size has changed, or it has been wiped.
   fn keep_painted(canvas: HTMLCanvasElement) {
+    claim never uses game.make
+
     texture = bark.texture(@goal.look, play.tree.number)
+    canvas.on_contextrestored(_ => @is_wiped = true)
+    texture.on_contextrestored(_ => @is_wiped = true)
     var painted = @goal, size: Extent? = none
     await each_frame(seconds => {
       (picture, extent) = (painted.toward(@goal, seconds), extent_of(canvas))
-      if picture == painted and size == extent { return }
+      if picture == painted and size == extent and not @is_wiped { return }
       pen = fresh_pen(canvas, extent) else return
       flat.draw(pen, Frame.of(@trunk, extent.width, extent.height), picture, texture)
       painted = picture
       size = extent
+      @is_wiped = false
     })
   }
 

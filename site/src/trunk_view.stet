@@ -69,6 +69,8 @@ pub view TurningTrunk(tree: Tree) {
   }
 
   fn animate(canvas: HTMLCanvasElement) {
+    claim never uses game.make
+
     var shown = Scene { look: look_of(tree.wood) }
     texture = bark.texture(shown.look, tree.number)
     await each_frame(seconds => {

@@ -11,9 +11,17 @@ const patches = Streaks { count: 80, length: 380.0, width: 50.0, strength: 0.05 
 const creases = Streaks { count: 260, length: 140.0, width: 3.0, strength: 0.08 }
 const furrows = Streaks { count: 260, length: 280.0, width: 11.0, strength: 0.2 }
 
+// If the browser's graphics restart, it gives every canvas back blank. So this one paints itself
+// again, for as long as the task that asked for it lasts.
 pub fn texture(look: Look, seed: Int) -> OffscreenCanvas {
   canvas = OffscreenCanvas(900, 900)
-  pen = canvas.get_context("2d") else return canvas
+  paint(canvas, look, seed)
+  canvas.on_contextrestored(_ => paint(canvas, look, seed))
+  canvas
+}
+
+fn paint(canvas: OffscreenCanvas, look: Look, seed: Int) {
+  pen = canvas.get_context("2d") else return
   var rng = random.new(seed)
   pen.fill_style = look.bark
   pen.fill_rect(0, 0, size, size)
@@ -23,8 +31,6 @@ pub fn texture(look: Look, seed: Int) -> OffscreenCanvas {
     :smooth => draw_dashes(pen, edit rng)
     :rough => draw_streaks(pen, furrows, edit rng)
   }
-
-  canvas
 }
 
 // Most streaks are dark, and the rest are light.

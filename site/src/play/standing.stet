@@ -29,8 +29,12 @@ pub fn merged(base: Standing, ours: Standing, theirs: Standing) -> Standing {
 
   // Otherwise no count is lowered, and both tabs' new hints add up, unless their last was the same.
   spec sum = ours.record.hints + theirs.record.hints - base.record.hints
-  spec is_same_hint = theirs.record.last_hinted is some(board) and ours.record.last_hinted?.looks_like(board) == true
-  claim if not theirs.is_won { result.record.hints >= max(ours.record.hints, theirs.record.hints) }
+  spec is_same_hint =
+    theirs.record.last_hinted is some(board) and ours.record.last_hinted?.looks_like(board) == true
+  claim if not theirs.is_won {
+    result.record.hints >= max(ours.record.hints, theirs.record.hints)
+  }
+
   claim if not theirs.is_won and base.record.hints < min(ours.record.hints, theirs.record.hints) {
     result.record.hints == sum - Int(is_same_hint)
   }

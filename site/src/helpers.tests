@@ -104,6 +104,12 @@ pub fn Sitting.press(self, keys: Str) {
   for key in keys.words() { @tab.press_in(bark, key) }
 }
 
+pub fn hold(sitting: Sitting, key: Str, repeats: Int) {
+  sitting.tab.key_down(key)
+  for _ in 0..repeats { sitting.tab.key_repeat(key) }
+  sitting.tab.key_up(key)
+}
+
 pub fn Sitting.solve_first_birch(self) { @grow([".=o=.o", "...==o", "..=o==", ".=o=.o"]) }
 
 pub fn Sitting.solve_by_hints(self) {

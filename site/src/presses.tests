@@ -1,6 +1,8 @@
 // Double clicks, double taps and held keys, around the dialogs.
 import test_tabs { BrowserTab, css, wait }
-import ./helpers { Place, Pointer, birch_for, middle_of, press_at, press_twice }
+import ./helpers {
+  Place, Pointer, birch_for, first_birch, hold, middle_of, open_begun_list, press_at, press_twice,
+}
 
 with test_tabs
 
@@ -156,4 +158,16 @@ test "a press that's further away or later counts, and so does a key" {
       expect birch.marks() == ""
     }
   }
+}
+
+test "a held Escape closes the question of forgetting, and it takes another to close the book" {
+  birch = first_birch()
+  tab = birch.tab
+  birch.tap("A3")
+  open_begun_list(tab)
+  tab.click("Forget Birch no. 1")
+  hold(birch, "escape", 5)
+  expect tab.count(css("dialog")) == 1 and tab.is_focused("Forget Birch no. 1")
+  tab.press("escape")
+  expect tab.count(css("dialog")) == 0 and birch.marks() == "A3"
 }

@@ -1,5 +1,5 @@
 import test_tabs { TestColor, css, role, wait }
-import ./helpers { Sitting, bark, first_birch, first_lesson, seam_lesson, totals_lesson }
+import ./helpers { Sitting, bark, first_birch, first_lesson, hold, seam_lesson, totals_lesson }
 
 with test_tabs
 
@@ -106,12 +106,6 @@ test "a hint gives its reason and shows where it looks, and only then can make i
 }
 
 // Holds a key down for long enough that it repeats.
-fn hold(lesson: Sitting, key: Str, repeats: Int) {
-  lesson.tab.key_down(key)
-  for _ in 0..repeats { lesson.tab.key_repeat(key) }
-  lesson.tab.key_up(key)
-}
-
 test "holding H down is one press, which shows one hint and gives no more away" {
   lesson = totals_lesson()
   hold(lesson, "h", 9)

@@ -1,7 +1,8 @@
 // Double clicks, double taps and held keys, around the dialogs.
-import test_tabs { BrowserTab, css, wait }
+import test_tabs { BrowserTab, css, open_tab, wait }
 import ./helpers {
-  Place, Pointer, birch_for, first_birch, hold, middle_of, open_begun_list, press_at, press_twice,
+  Place, Pointer, Sitting, birch_for, first_birch, hold, middle_of, open_begun_list, press_at,
+  press_twice,
 }
 
 with test_tabs
@@ -85,7 +86,7 @@ fn state_of(tab: BrowserTab, pointer: Pointer) -> List<Text> {
 }
 
 // Every way to open or close a dialog by a press, in an order that can be played.
-const tour = [
+const tour: List<Text> = [
   "Start over", "Keep my board", "How to play", "Close", "How to play", "outside", "Field book",
   "Close", "Field book", "outside", "Field book", "Birch no. 18, new", "Field book", "Open",
   "Field book", "Forget Birch no. 3", "Keep it", "Forget Birch no. 2", "Forget it",
@@ -170,4 +171,35 @@ test "a held Escape closes the question of forgetting, and it takes another to c
   expect tab.count(css("dialog")) == 1 and tab.is_focused("Forget Birch no. 1")
   tab.press("escape")
   expect tab.count(css("dialog")) == 0 and birch.marks() == "A3"
+}
+
+test "whatever opens, answers or closes a dialog, holding its key does just what one press does" {
+  set_time_limit(300s)
+  key = each("enter", "space")
+  [once, held] = ["one", "other"].map(browser => {
+    tab = open_tab("/?tree=birch-1", browser: browser)
+    tab.set_frame_rate(10)
+    begin_birches(tab, 3)
+    wait(200ms)
+    tab.click("Hint")
+    Sitting { tab, girth: 6, height: 4 }
+  }) else panic("there are two")
+
+  // Escape closes each dialog in turn, and then there's the tour, with Escape for a press outside.
+  escapes: List<Text> = [
+    "Start over", "outside", "Field book", "Forget Birch no. 3", "outside", "outside",
+  ]
+  for stop in escapes + tour {
+    for sitting in [once, held] {
+      prepare(sitting.tab, stop)
+      if stop != "outside" {
+        sitting.tab.focus(if stop == "Open" and key == "enter" { "Tree number" } else { stop })
+      }
+    }
+
+    hold(once, if stop == "outside" { "escape" } else { key }, 0)
+    hold(held, if stop == "outside" { "escape" } else { key }, 3)
+    wait(100ms)
+    expect (stop, state_of(held.tab, :mouse)) == (stop, state_of(once.tab, :mouse))
+  }
 }

@@ -1,5 +1,5 @@
-// Keeps a double press on a dialog from reaching whatever has just come under the pointer. Stet
-// does that for a click on a control, but not for a canvas, a slide or the focus.
+// Keeps a double press or a held key on a dialog from reaching whatever has just taken its place.
+// Stet does that for Enter and a click on a control, but not for Escape, a canvas or the focus.
 import browser
 
 const double_press_time = 500ms
@@ -25,6 +25,12 @@ pub fn drop_strays() {
   window.on_mousedown(event => drop_if_stray(event), capture: true)
   window.on_touchstart(event => drop_if_stray(event), capture: true, passive: false)
   window.on_click(event => if event.detail > 0 { drop_if_stray(event) }, capture: true)
+
+  // Each repeat would close another dialog, and then put a hint away.
+  window.on_keydown(
+    event => if event.key == "Escape" and event.repeat { drop(event) },
+    capture: true,
+  )
 }
 
 fn begin(event: browser.PointerEvent) {

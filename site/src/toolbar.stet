@@ -22,9 +22,8 @@ var listener = Listener()
 pub fn take_key(event: KeyEvent) {
   chosen = @listener.press(event, commands) else return
 
-  // Each hint gives something away, so it takes a press of its own. So does putting one away, since
-  // Escape may still be held from closing a dialog.
-  if not (event.repeat and chosen is :hint | :put_hint_away) { perform(chosen) }
+  // Each hint gives something away, so it takes a press of its own.
+  if not (event.repeat and chosen == :hint) { perform(chosen) }
 }
 
 fn perform(chosen: Action) {

@@ -13,8 +13,10 @@ FLAGS = """--headless --no-sandbox --remote-debugging-pipe --use-gl=angle --use-
 # The most that two PNGs differ by, in any color of any pixel.
 DIFFERENCE = """async (...pictures) => {
   const [one, other] = await Promise.all(pictures.map(async text => {
-    const image = await createImageBitmap(new Blob([Uint8Array.from(atob(text), c => c.charCodeAt())]))
-    const pen = new OffscreenCanvas(image.width, image.height).getContext('2d', { willReadFrequently: true })
+    const bytes = Uint8Array.from(atob(text), c => c.charCodeAt())
+    const image = await createImageBitmap(new Blob([bytes]))
+    const pen = new OffscreenCanvas(image.width, image.height)
+      .getContext('2d', { willReadFrequently: true })
     pen.drawImage(image, 0, 0)
     return pen.getImageData(0, 0, image.width, image.height).data
   }))
@@ -33,7 +35,8 @@ class Browser:
             pass_fds=[its_input, its_output], stderr=subprocess.DEVNULL)
         self.unread, self.calls, self.session = b"", 0, None
         target = self.call("Target.createTarget", url="about:blank")["targetId"]
-        self.session = self.call("Target.attachToTarget", targetId=target, flatten=True)["sessionId"]
+        tab = self.call("Target.attachToTarget", targetId=target, flatten=True)
+        self.session = tab["sessionId"]
 
     def call(self, method, **params):
         self.calls += 1
@@ -51,7 +54,8 @@ class Browser:
                 return reply["result"]
 
     def ask(self, code):
-        reply = self.call("Runtime.evaluate", expression=code, returnByValue=True, awaitPromise=True)
+        reply = self.call("Runtime.evaluate",
+                          expression=code, returnByValue=True, awaitPromise=True)
         return reply["result"].get("value")
 
     def box(self, selector):
@@ -67,7 +71,8 @@ class Browser:
     def pictures(self):
         boxes = self.ask("[...document.querySelectorAll('canvas')]"
                          ".map(it => it.getBoundingClientRect().toJSON())")
-        return [self.call("Page.captureScreenshot", clip={**box, "scale": 1})["data"] for box in boxes]
+        return [self.call("Page.captureScreenshot", clip={**box, "scale": 1})["data"]
+                for box in boxes]
 
     # A new graphics process may round a few pixels the other way.
     def shows(self, pictures):

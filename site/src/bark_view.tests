@@ -1,5 +1,7 @@
 import test_tabs { TestColor, css, wait }
-import ./helpers { Sitting, bark, first_birch, first_lesson, seam_lesson, sit_at, totals_lesson }
+import ./helpers {
+  Sitting, bark, birch_for, first_birch, first_lesson, seam_lesson, sit_at, totals_lesson,
+}
 
 with test_tabs
 
@@ -255,4 +257,25 @@ test "a clue shows the number that's wanted, and not the count so far" {
   // This makes the 1 at F1 shelter two shelves.
   lesson.drag("F1", -2)
   expect strokes(lesson, "F1") == one and lesson.color("F1", across: 0.32) == red
+}
+
+test "a brush that jumps marks the cells that it skipped, but not a shelf, as one step to undo" {
+  birch = birch_for(:mouse, 1100, 750)
+  birch.point_at("D1")
+  birch.tab.pointer_down()
+  birch.point_at("D4")
+  birch.tab.pointer_up()
+  expect birch.marks() == "D1 D2 D4"
+  expect birch.tab.has_text(css(".table ul"), "The 2 at D3 shelters 0 shelves.")
+  birch.tab.click("Undo")
+  expect birch.marks() == "" and birch.tab.is_disabled("Undo")
+}
+
+test "a brush that runs off the canvas goes on round the trunk, as one step to undo" {
+  birch = birch_for(:mouse, 1100, 750)
+  expect birch.point("B3", across: -2.5).0 < 0.0
+  birch.drag("B3", -3)
+  expect birch.marks() == "A3 B3 E3 F3"
+  birch.tab.click("Undo")
+  expect birch.marks() == "" and birch.tab.is_disabled("Undo")
 }

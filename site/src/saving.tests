@@ -1,7 +1,9 @@
 // Saving again after a save has failed.
 import random
 import test_tabs { BrowserTab, wait }
-import ./helpers { first_birch, saved_in, sit_at, totals_lesson }
+import ./helpers {
+  birch_for, first_birch, names_in_book, open_begun_list, saved_in, sit_at, totals_lesson,
+}
 
 with test_tabs
 
@@ -79,6 +81,64 @@ test "a tab that didn't hear of the other's save, or of an emptied storage, save
   expect birch.marks() == "A3" and saved.record_for("birch-1").hints == 1
   expect saved.solved.has("birch-2") == (other?.contains("birch-2") == true)
   expect (birch.tab.stored(:local, "shelves.unread") == "nonsense") == (other == "nonsense")
+}
+
+test "a forgetting that couldn't be saved is saved at the next change of tree, with the rest" {
+  set_time_limit(120s)
+  birch = birch_for(:mouse, 1100, 750)
+  tab = birch.tab
+  birch.tap("A3")
+  tab.click("Next tree")
+  wait(200ms)
+  tab.set_storage_full(true)
+  birch.tap("A3")
+  open_begun_list(tab)
+  for button in ["Forget Birch no. 1", "Forget it", "Close"] { tab.click(button) }
+  expect tab.is_visible(notice) and saved_in(tab).boards.get("birch-1")?.marks == [(2, 0)]
+
+  tab.set_storage_full(false)
+  sit_at("birch-3", 6, 4).tap("A3")
+  tab.click("Next tree")
+  expect not tab.is_visible(notice)
+  reload(tab)
+  tab.click("Field book")
+  expect names_in_book(tab, ".trees")[..3]
+    == ["Birch no. 1, new", "Birch no. 2, begun", "Birch no. 3, begun"]
+}
+
+test "an unaided win that couldn't be saved turns into Solved if another tab saves a hint first" {
+  set_time_limit(120s)
+  birch = birch_for(:mouse, 1100, 750)
+  tab = birch.tab
+  tab.set_storage_full(true)
+  birch.solve_first_birch()
+  expect birch.badge() == "Unaided"
+  tab.set_storage_full(false)
+  birch_for(:mouse, 1100, 750).tab.click("Hint")
+  expect birch.badge() == "Solved"
+
+  tab.click("Next tree")
+  birch.go_to("birch-1")
+  expect birch.is_solved()
+  tab.click("Field book")
+  expect tab.is_visible("Birch no. 1, solved, 1 hint")
+}
+
+test "one value that can't be read empties the book without a notice, and the text is kept" {
+  set_time_limit(120s)
+  birch = birch_for(:mouse, 1100, 750)
+  tab = birch.tab
+  birch.solve_first_birch()
+  saved = tab.stored(:local, "shelves") else panic("nothing was saved")
+  spoiled = saved.replace(`"hints":0`, `"hints":-1`)
+  expect spoiled != saved
+  tab.store(:local, "shelves", spoiled, is_heard: false)
+  reload(tab)
+  expect not birch.is_solved() and tab.is_disabled("Start over") and tab.is_enabled("Hint")
+  expect not tab.is_visible(notice) and not tab.is_visible("Dismiss")
+  tab.click("Field book")
+  expect tab.is_visible("Birch no. 1, new") and tab.is_visible("0 solved, 0 unaided")
+  expect tab.stored(:local, "shelves.unread") == spoiled
 }
 
 // Two lessons that are next to each other, with the cells that their answers leave bare.

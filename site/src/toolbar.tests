@@ -1,5 +1,7 @@
 import test_tabs { TestColor, css, role, wait }
-import ./helpers { Sitting, bark, first_birch, first_lesson, hold, seam_lesson, totals_lesson }
+import ./helpers {
+  Sitting, bark, birch_for, first_birch, first_lesson, hold, seam_lesson, totals_lesson,
+}
 
 with test_tabs
 
@@ -64,6 +66,27 @@ test "rolling the bark moves the shelves, the totals and what the pointer finds"
   lesson.tab.press("d")
   lesson.tab.press("d")
   expect lesson.drawn() == ["....##", "#..#..", "..#..#"]
+}
+
+test "Undo and Redo leave the bark rolled, and a reload unrolls it and drops their steps" {
+  birch = birch_for(:mouse, 1100, 750)
+  tab = birch.tab
+  for _ in 0..2 { tab.click("Roll left") }
+
+  // The helpers name a place by the cell that's there before any roll.
+  birch.tap("A2")
+  expect birch.marks() == "C2"
+  for (tool, state) in [("Undo", "open bark"), ("Redo", "marked as bare")] {
+    tab.click(tool)
+    birch.point_at("A2")
+    expect birch.message() == "C2 is {state}."
+  }
+
+  tab.reload()
+  wait(200ms)
+  birch.point_at("C2")
+  expect birch.message() == "C2 is marked as bare."
+  expect tab.is_disabled("Undo") and tab.is_disabled("Redo")
 }
 
 test "a puzzle can be solved by the keys alone" {

@@ -1,0 +1,16 @@
+// Which tree an address opens.
+import test_tabs
+import ./helpers { birch_for }
+
+with test_tabs
+
+test "zeros before a tree's number name the same tree, with the same board" {
+  birch = birch_for(:mouse, 1100, 750)
+  birch.go_to("birch-7")
+  birch.tap("C2")
+  birch.go_to("birch-007")
+  expect birch.tab.title() == "Birch no. 7 · Shelves Around the Trunk"
+  expect birch.message() != "There's no such tree, so here's your last one."
+  birch.point_at("C2")
+  expect birch.message().starts_with("C2 is marked as bare.")
+}

@@ -2,6 +2,7 @@
 import icons { Icon }
 import site
 import widgets/tabs
+import ./address
 import ./bark_view { Bark }
 import ./field_book { FieldBook }
 import ./forest { Tree, Wood }
@@ -11,6 +12,7 @@ import ./hint_words
 import ./play/play { Play }
 import ./play/progress { Progress }
 import ./presses
+import ./saving
 import ./toolbar { PutHintAway, Toolbar }
 import ./trunk_view { TurningTrunk }
 import ./words
@@ -19,6 +21,9 @@ const config = site.Config { base: "./", wasm: ["site/src/solver/setter"] }
 
 // A new game has lost the player's place, so only opening a tree may start one.
 claim never uses Play.new except [game.set_puzzle]
+
+// The game has to take up each change to the progress, so only the game may make one.
+claim never uses saving.save except [game.set_puzzle, game.make, game.forget]
 
 // Forgetting can't be undone, so only the question that asks first may do it.
 claim never uses Progress.forget except [game.forget]
@@ -31,16 +36,16 @@ view Page() {
     on.keydown={toolbar.take_key(event)}
     on.mount={presses.drop_strays()}
   >
-    <title>"{game.tree.title()} · Shelves Around the Trunk"</title>
+    <title>"{address.tree.title()} · Shelves Around the Trunk"</title>
     <header>
       <h1>"Shelves " <small>"Around the Trunk"</small></h1>
       <div class="guides"><FieldBook/><Help/></div>
     </header>
-    <TurningTrunk key={game.tree.id()} tree={game.tree}/>
+    <TurningTrunk key={address.tree.id()} tree={address.tree}/>
     <main>
       <Woods/>
       <tabs.Panel id="woods" class="puzzle">
-        <Heading tree={game.tree}/>
+        <Heading tree={address.tree}/>
         <div class="table">
           if game.current is some(play) {
             <Bark key={play.tree.id()} play={play}/>
@@ -60,11 +65,11 @@ view Woods() {
     id="woods"
     aria-label="Woods"
     items={Wood.all}
-    selected={game.tree.wood}
-    on.select={if value != game.tree.wood { game.open(game.progress.last_in(value)) }}
+    selected={address.tree.wood}
+    on.select={if value != address.tree.wood { address.open(saving.progress.last_in(value)) }}
   >
     view label(wood) {
-      solved = game.progress.solved_in(wood)
+      solved = saving.progress.solved_in(wood)
 
       <span>{wood.title}</span>
       <small>
@@ -81,9 +86,9 @@ view Heading(tree: Tree) {
     </Step>
     <h2>
       {tree.title()}
-      if game.progress.is_unaided(tree.id()) {
+      if saving.progress.is_unaided(tree.id()) {
         <span class="badge primary">"Unaided"</span>
-      } else if game.progress.solved.has(tree.id()) {
+      } else if saving.progress.solved.has(tree.id()) {
         <span class="badge success">"Solved"</span>
       }
     </h2>
@@ -97,7 +102,7 @@ view Step(to: Tree?, label: Str, children: view()) {
     class="ghost icon"
     aria-label={label}
     disabled={to is none}
-    on.click={if to is some(tree) { game.open(tree) }}
+    on.click={if to is some(tree) { address.open(tree) }}
   >
     children()
   </button>
@@ -108,18 +113,18 @@ view Message() {
   <div class="message">
     <p
       role="status"
-      class.triumph={game.is_solved and not game.is_stand_in}
+      class.triumph={game.is_solved and not address.is_stand_in}
       class.hint={game.current?.hint is not none}
     >
-      if game.is_stand_in {
+      if address.is_stand_in {
         "There's no such tree, so here's your last one."
       } else if game.current is some(play) {
         {message_for(play)}
       }
     </p>
     <PutHintAway/>
-    if game.is_solved and game.tree.next() is some(next) {
-      <button class="primary" on.click={game.open(next)}>
+    if game.is_solved and address.tree.next() is some(next) {
+      <button class="primary" on.click={address.open(next)}>
         "On to the next" <Icon name={icons.arrow_right}/>
       </button>
     }

@@ -1,5 +1,6 @@
 // The canvas that shows the unrolled bark.
 import browser
+import ./address
 import ./game
 import ./paint/bark
 import ./paint/flat
@@ -48,7 +49,7 @@ pub view Bark(play: Play) {
     @pointer = event.id
     @is_keyed = false
     spot = spot_of(event)
-    game.carry_on()
+    address.carry_on()
     game.make((edit it) => it.press(spot))
   }
 
@@ -80,7 +81,7 @@ pub view Bark(play: Play) {
     }
 
     @is_keyed = true
-    game.carry_on()
+    address.carry_on()
     event.prevent_default()
   }
 

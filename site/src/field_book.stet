@@ -3,18 +3,21 @@ import icons { Icon }
 import locale
 import widgets/dialog
 import widgets/tabs
+import ./address
+import ./calendar
 import ./forest { Tree, Wood }
 import ./game
 import ./play/book { Entry, Leaf, State }
 import ./play/daily
 import ./play/progress { Question }
+import ./saving
 
 pub view FieldBook() {
   var is_open = false
 
   fn choose(tree: Tree) {
     @is_open = false
-    if tree != game.tree { game.open(tree) }
+    if tree != address.tree { address.open(tree) }
   }
 
   <button class="ghost" aria-label="Field book" on.click={@is_open = true}>
@@ -37,15 +40,15 @@ pub view FieldBook() {
 
 // This comes first in the book, and keeps up with the date while it's open.
 view Today(on.choose: Tree) {
-  var today = game.local_today()
+  var today = calendar.today()
   live tree = daily.tree_on(@today)
-  live run = daily.run_of_days(game.progress, @today)
+  live run = daily.run_of_days(saving.progress, @today)
 
   // One long sleep would miss midnight if the device slept too, or changed its time zone.
   task follow_the_date {
     loop {
       await sleep(1s)
-      @today = game.local_today()
+      @today = calendar.today()
     }
   }
 
@@ -54,7 +57,7 @@ view Today(on.choose: Tree) {
       <h3 id="today-title">"Tree of the day"</h3>
       <p>{locale.date(@today, :full)}</p>
     </hgroup>
-    <TreeButton entry={book.entry_for(game.progress, @tree)} on.choose={on.choose(@tree)}>
+    <TreeButton entry={book.entry_for(saving.progress, @tree)} on.choose={on.choose(@tree)}>
       {@tree.title()}
     </TreeButton>
     <p class="run" class.is-going={@run > 0}>
@@ -69,7 +72,7 @@ type Chapter = wood(Wood) | begun
 const chapters = Wood.all.map(wood => Chapter.wood(wood)) + [Chapter.begun]
 
 view Chapters(on.choose: Tree) {
-  var chapter = Chapter.wood(game.tree.wood)
+  var chapter = Chapter.wood(address.tree.wood)
 
   <tabs.Tabs
     id="chapters"
@@ -91,7 +94,7 @@ view Chapters(on.choose: Tree) {
 }
 
 view BegunList(on.choose: Tree) {
-  live entries = book.begun(game.progress)
+  live entries = book.begun(saving.progress)
   var question: Question? = none
 
   fn close_question() {
@@ -104,7 +107,7 @@ view BegunList(on.choose: Tree) {
   }
 
   task withdraw_question {
-    run while @question?.stands_in(game.progress) == false
+    run while @question?.stands_in(saving.progress) == false
 
     close_question()
   }
@@ -128,7 +131,7 @@ view BegunList(on.choose: Tree) {
           id="forget-{entry.tree.id()}"
           class="ghost forget"
           aria-label="Forget {entry.tree.title()}"
-          on.click={@question = game.progress.question_about(entry.tree)}
+          on.click={@question = saving.progress.question_about(entry.tree)}
         >
           "Forget"
         </button>
@@ -155,7 +158,7 @@ view ForgetQuestion(question: Question, on.close) {
     <h2 id="forget-title">"Forget {question.tree.title()}?"</h2>
     <p id="forget-detail">
       "It loses its stretches and marks. This can't be undone."
-      if not game.progress.record_for(question.tree.id()).is_free_of_hints() {
+      if not saving.progress.record_for(question.tree.id()).is_free_of_hints() {
         " Any hints still count, so it can't be won unaided."
       }
     </p>
@@ -167,12 +170,13 @@ view ForgetQuestion(question: Question, on.close) {
 }
 
 view WoodPages(wood: Wood, on.choose: Tree) {
-  var leaf = Leaf.of(if wood == game.tree.wood { game.tree } else { game.progress.last_in(wood) })
+  var leaf =
+    Leaf.of(if wood == address.tree.wood { address.tree } else { saving.progress.last_in(wood) })
 
   <div class="caption">
     <h3>"The {wood.fungus}" <small>" on {wood.name}"</small></h3>
     <p class="counts">
-      "{game.progress.solved_in(wood)} solved, {game.progress.unaided_in(wood)} unaided"
+      "{saving.progress.solved_in(wood)} solved, {saving.progress.unaided_in(wood)} unaided"
     </p>
   </div>
   <div class="finder">
@@ -180,7 +184,7 @@ view WoodPages(wood: Wood, on.choose: Tree) {
     <NumberBox wood={wood} on.choose={on.choose(value)}/>
   </div>
   <ul class="trees" aria-label="{wood.title} {span_of(@leaf)}">
-    for entry in @leaf.entries(game.progress) key entry.tree.number {
+    for entry in @leaf.entries(saving.progress) key entry.tree.number {
       <li>
         <TreeButton entry={entry} on.choose={on.choose(entry.tree)}>
           "{entry.tree.number}"
@@ -266,7 +270,7 @@ view TreeButton(entry: Entry, on.choose, children: view()) {
   <button
     class="plain entry is-{entry.state.name}"
     aria-label={if @hints is some(hints) { "{@label}, {hints}" } else { @label }}
-    aria-current="{entry.tree == game.tree}"
+    aria-current="{entry.tree == address.tree}"
     on.click={on.choose()}
   >
     <strong>children()</strong>

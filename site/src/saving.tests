@@ -178,14 +178,14 @@ fn save_work(edit saved: Work, edit own: Work, edit others: Work) {
 }
 
 fn work_in(tab: BrowserTab, id: Str) -> Work {
-  progress = saved_in(tab)
+  stored = saved_in(tab)
   Work {
-    layout: progress.boards.get(id).map(board => Layout {
+    layout: stored.boards.get(id).map(board => Layout {
       marks: board.marks.size,
       is_grown: board.reaches.any(reach => reach > 0),
     }),
-    hints: progress.record_for(id).hints,
-    is_won: progress.solved.has(id),
+    hints: stored.record_for(id).hints,
+    is_won: stored.solved.has(id),
   }
 }
 
@@ -193,14 +193,14 @@ test "whatever two tabs do as the storage fills and empties, each move with room
   set_time_limit(300s)
   var rng = random.new(each(0..4))
   sittings = [totals_lesson(), totals_lesson()]
-  var saved = [Work {}, Work {}], unsaved = [[Work {}, Work {}], [Work {}, Work {}]]
+  var saved = [Work {}, Work {}], pending = [[Work {}, Work {}], [Work {}, Work {}]]
   var open = [0, 0], cells_used = [0, 0]
   for turn in 0..16 {
     // At the end, each tab has a turn with room.
     (who, is_full) = if turn >= 14 { (turn - 14, false) } else { (rng.below(2), rng.chance(0.6)) }
     (sitting, tree) = (sittings[who], open[who])
     sitting.tab.set_storage_full(is_full)
-    var work = unsaved[who][tree]
+    var work = pending[who][tree]
     layout = work.layout else saved[tree].layout else Layout {}
     cell = lessons[tree].bare_cells.words().list().get(cells_used[tree])
     if layout.is_grown or cell is none or rng.chance(0.2) {
@@ -221,13 +221,13 @@ test "whatever two tabs do as the storage fills and empties, each move with room
       }
     }
 
-    unsaved[who][tree] = work
+    pending[who][tree] = work
     if not is_full {
       for i in 0..2 {
-        var own = unsaved[who][i], others = unsaved[1 - who][i]
+        var own = pending[who][i], others = pending[1 - who][i]
         save_work(edit saved[i], edit own, edit others)
-        unsaved[who][i] = own
-        unsaved[1 - who][i] = others
+        pending[who][i] = own
+        pending[1 - who][i] = others
       }
 
       expect not sitting.tab.is_visible(notice)

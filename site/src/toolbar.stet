@@ -2,6 +2,7 @@
 import icons { Icon }
 import widgets/dialog
 import widgets/shortcuts { Command, Listener }
+import ./address
 import ./game
 import ./play/play { Play }
 
@@ -27,7 +28,7 @@ pub fn take_key(event: KeyEvent) {
 }
 
 fn perform(chosen: Action) {
-  if game.current is some(play) and is_possible(chosen, play) { game.carry_on() }
+  if game.current is some(play) and is_possible(chosen, play) { address.carry_on() }
   game.make((edit play) => match chosen {
     :undo => play.undo()
     :redo => play.redo()

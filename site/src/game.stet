@@ -43,7 +43,7 @@ pub fn make(move: fn(edit Play)) {
   move(edit play)
   if play.board != before {
     won_on = if play.is_solved() { calendar.today() } else { none }
-    saving.save((edit it) => it.record(play.tree, before, play.board, won_on))
+    saving.save((edit it) => it.apply_move(play.tree, before, play.board, won_on))
   } else if play.hint is not none and not had_hint {
     saving.save((edit it) => it.count_hint(play.tree, play.board))
   } else {

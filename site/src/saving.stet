@@ -2,7 +2,7 @@
 import json
 import storage
 import ./game
-import ./play/progress { Progress, merged }
+import ./play/progress { Progress, merged_progress }
 
 const storage_key = "shelves"
 
@@ -48,7 +48,7 @@ fn follow_other_tabs() {
 fn merge_stored_into_unsaved() {
   Unsaved { base, ours } = @unsaved else return
   theirs = read_stored()
-  @unsaved = Unsaved { base: theirs, ours: merged(base, ours, theirs) }
+  @unsaved = Unsaved { base: theirs, ours: merged_progress(base, ours, theirs) }
 }
 
 // As in the slot, a new book stands in for text that's missing or can't be read.

@@ -3,7 +3,7 @@ import time { Date }
 import ../forest { puzzle_on }
 import ../rules/board { Board }
 import ../rules/shelf { Cell }
-import ./progress { SavedBoard, merged }
+import ./progress { SavedBoard, merged_progress }
 
 test "a wood's pages hold each of its trees once, in order, and turn from one to the next" {
   wood = Wood.all[each(0..Wood.all.size)]
@@ -72,7 +72,7 @@ fn take_step(edit progress: Progress, tree: Tree, step: Step) {
   match step {
     :lay(layout) => {
       won_on = if layout == :won { Date.of(2027, 1, 9) } else { none }
-      progress.record(tree, before, board_of(layout, tree), won_on)
+      progress.apply_move(tree, before, board_of(layout, tree), won_on)
     }
     :hint => progress.count_hint(tree, before)
     :forget => progress.forget(progress.question_about(tree))
@@ -107,7 +107,7 @@ test "work that's saved late ends as if it had been saved at once, and so does a
   var ours = copy base, theirs = copy base
   for step in unsaved { take_step(edit ours, trees[0], step) }
   for step in meanwhile { take_step(edit theirs, trees[1], step) }
-  both = merged(base, ours, theirs)
+  both = merged_progress(base, ours, theirs)
   for (tree, own) in [(trees[0], ours), (trees[1], theirs)] {
     expect both.boards.get(tree.id()) == own.boards.get(tree.id())
     expect both.record_for(tree.id()) == own.record_for(tree.id())
@@ -123,7 +123,7 @@ fn after_both(unsaved: [Step], meanwhile: [Step]) -> (Layout?, State, Size?) {
   var ours = copy base, theirs = copy base
   for step in unsaved { take_step(edit ours, tree, step) }
   for step in meanwhile { take_step(edit theirs, tree, step) }
-  both = merged(base, ours, theirs)
+  both = merged_progress(base, ours, theirs)
   board = both.board_on(tree, puzzle_on(tree).clues.buds)
   entry = entry_for(both, tree)
   (Layout.all.first_where(layout => board_of(layout, tree) == board), entry.state, entry.hints)

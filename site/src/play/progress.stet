@@ -5,7 +5,7 @@ import ../forest { Tree, Wood, first_tree }
 import ../rules/board { Board }
 import ../rules/shelf { Cell }
 import ../rules/trunk { Trunk }
-import ./standing { Standing }
+import ./merging { SavedTree, merged_tree }
 
 // The reach of each end, and the row and column of each mark.
 pub data SavedBoard { reaches: List<Int> = [], marks: List<(Int, Int)> = [] }
@@ -111,6 +111,11 @@ pub fn Record.has_fresh_hint(self) -> Bool {
   @hints > 0 and (@times_forgotten == 0 or @last_hinted is not none)
 }
 
+// Whether a hint on this board would be the last counted one over again.
+pub fn Record.repeats_last_hint(self, board: SavedBoard) -> Bool {
+  @hints > 0 and @last_hinted?.looks_like(board) == true
+}
+
 pub fn Progress.is_unaided(self, id: Str) -> Bool {
   @solved.has(id) and @record_for(id).is_free_of_hints()
 }
@@ -140,7 +145,7 @@ pub fn Progress.count_hint(edit self, tree: Tree, board: Board) {
   // A hint on an out-of-date board gives way to the other tab's move, and is never seen.
   if @solved.has(tree.id()) or @board_on(tree, board.trunk.buds()) != board { return }
   (record, asked_on) = (@record_for(tree.id()), SavedBoard.of(board))
-  if record.hints > 0 and record.last_hinted?.looks_like(asked_on) == true { return }
+  if record.repeats_last_hint(asked_on) { return }
   @records[tree.id()] = Record { ..record, hints: record.hints + 1, last_hinted: asked_on }
 
   // A tab that still has the page from before records drops them when it saves. With a board, the
@@ -148,9 +153,8 @@ pub fn Progress.count_hint(edit self, tree: Tree, board: Board) {
   if not @boards.has(tree.id()) { @boards[tree.id()] = asked_on }
 }
 
-// Saves a move, which turned the board `before` into `after`. If it won, `won_on` is the date.
-pub fn Progress.record(edit self, tree: Tree, before: Board, after: Board, won_on: Date?) {
-  claim every id in old @solved { @solved.has(id) }
+// Takes in a move, which turned the board `before` into `after`. If it won, `won_on` is the date.
+pub fn Progress.apply_move(edit self, tree: Tree, before: Board, after: Board, won_on: Date?) {
   claim every id, saved in old @boards { id == tree.id() or @boards.get(id) == saved }
 
   // Any board but the one that the move was made on is another tab's work, which mustn't be lost.
@@ -236,8 +240,8 @@ pub fn Progress.forget(edit self, question: Question) {
   @boards[question.tree.id()] = SavedBoard {}
 }
 
-fn Progress.standing_of(self, id: Str) -> Standing {
-  Standing { board: @boards.get(id), record: @record_for(id), is_won: @solved.has(id) }
+fn Progress.saved_tree(self, id: Str) -> SavedTree {
+  SavedTree { board: @boards.get(id), record: @record_for(id), is_won: @solved.has(id) }
 }
 
 // Every move, hint and forgetting leaves its tree with a board, and changes that or its record.
@@ -247,25 +251,25 @@ fn Progress.has_played_since(self, base: Progress, id: Str) -> Bool {
 }
 
 // Adds a tab's unsaved work, which turned `base` into `ours`, to what other tabs have saved since.
-pub fn merged(base: Progress, ours: Progress, theirs: Progress) -> Progress {
+pub fn merged_progress(base: Progress, ours: Progress, theirs: Progress) -> Progress {
   claim every id: Text {
-    result.standing_of(id) == merged_standing(base, ours, theirs, id)
+    result.saved_tree(id) == tree_after_merge(base, ours, theirs, id)
   }
 
   var both = copy theirs
   if theirs.recent == base.recent { both.recent = ours.recent }
   for id, _ in ours.boards {
     invariant every other: Text {
-      both.standing_of(other)
+      both.saved_tree(other)
         == if _rest.has(other) {
-          theirs.standing_of(other)
+          theirs.saved_tree(other)
         } else {
-          merged_standing(base, ours, theirs, other)
+          tree_after_merge(base, ours, theirs, other)
         }
     }
 
     if not ours.has_played_since(base, id) { continue }
-    tree = standing.merged(base.standing_of(id), ours.standing_of(id), theirs.standing_of(id))
+    tree = merged_tree(base.saved_tree(id), ours.saved_tree(id), theirs.saved_tree(id))
     if tree.board is some(board) { both.boards[id] = board }
     both.records[id] = tree.record
     if tree.is_won { both.solved.push_unique(id) }
@@ -274,11 +278,11 @@ pub fn merged(base: Progress, ours: Progress, theirs: Progress) -> Progress {
   both
 }
 
-spec fn merged_standing(base: Progress, ours: Progress, theirs: Progress, id: Str) -> Standing {
+spec fn tree_after_merge(base: Progress, ours: Progress, theirs: Progress, id: Str) -> SavedTree {
   if ours.has_played_since(base, id) {
-    standing.merged(base.standing_of(id), ours.standing_of(id), theirs.standing_of(id))
+    merged_tree(base.saved_tree(id), ours.saved_tree(id), theirs.saved_tree(id))
   } else {
-    theirs.standing_of(id)
+    theirs.saved_tree(id)
   }
 }
 

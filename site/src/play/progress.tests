@@ -38,7 +38,7 @@ fn marked(columns: [Int]) -> Board {
 test "a board is the same for a hint, in whatever order its marks were made" {
   var progress = Progress(), board = marked([])
   for (columns, hints) in [([2, 3], 1), ([3, 2], 1), ([3, 4], 2), ([2, 3], 3)] {
-    progress.record(first_tree, board, marked(columns), none)
+    progress.apply_move(first_tree, board, marked(columns), none)
     board = marked(columns)
     progress.count_hint(first_tree, board)
     expect progress.record_for(first_tree.id()).hints == hints
@@ -50,7 +50,7 @@ test "if the page from before records saves over a hint, its tree still can't be
   progress.count_hint(first_tree, marked([]))
   if each(false, true) { progress.forget(progress.question_about(first_tree)) }
   progress = Progress { ..progress, records: Map() }
-  progress.record(first_tree, marked([]), marked([2]), Date.of(2027, 1, 9))
+  progress.apply_move(first_tree, marked([]), marked([2]), Date.of(2027, 1, 9))
   expect progress.solved == ["hazel-1"] and not progress.is_unaided("hazel-1")
 }
 
@@ -62,7 +62,7 @@ test "a yes forgets nothing once the tree has been changed, won or forgotten by 
   question = progress.question_about(first_tree)
   expect question.stands_in(progress)
   match each("move", "win", "forget") {
-    "move" => progress.record(first_tree, marked([]), marked([2]), none)
+    "move" => progress.apply_move(first_tree, marked([]), marked([2]), none)
     "win" => progress.solved.push(first_tree.id())
     else => {
       progress.forget(question)

@@ -2,21 +2,21 @@
 import ./progress { Record, SavedBoard }
 
 // All that's kept of one tree.
-pub data Standing { board: SavedBoard?, record: Record, is_won: Bool }
+pub data SavedTree { board: SavedBoard?, record: Record, is_won: Bool }
 
-fn Standing.was_forgotten_since(self, base: Standing) -> Bool {
+fn SavedTree.was_forgotten_since(self, base: SavedTree) -> Bool {
   @record.times_forgotten > base.record.times_forgotten
 }
 
 // A hint saves a bare board where there was none, and that's no move.
-fn Standing.has_moved_since(self, base: Standing) -> Bool {
+fn SavedTree.has_moved_since(self, base: SavedTree) -> Bool {
   board = @board else return false
   before = base.board else SavedBoard {}
   @was_forgotten_since(base) or (board != before and not (board.is_bare() and before.is_bare()))
 }
 
 // Both `ours` and `theirs` grew from `base`, and only `theirs` has been saved.
-pub fn merged(base: Standing, ours: Standing, theirs: Standing) -> Standing {
+pub fn merged_tree(base: SavedTree, ours: SavedTree, theirs: SavedTree) -> SavedTree {
   claim result.board == if theirs.has_moved_since(base) { theirs.board } else { ours.board }
 
   // No win is lost or made up, and a saved one keeps its record.
@@ -46,7 +46,7 @@ pub fn merged(base: Standing, ours: Standing, theirs: Standing) -> Standing {
 
   has_moved = theirs.has_moved_since(base)
   board = if has_moved { theirs.board } else { ours.board }
-  if theirs.is_won { return Standing { ..theirs, board } }
+  if theirs.is_won { return SavedTree { ..theirs, board } }
 
   is_theirs_later = theirs.record.hints > base.record.hints or theirs.was_forgotten_since(base)
   last_hinted = if is_theirs_later { theirs.record.last_hinted } else { ours.record.last_hinted }
@@ -64,11 +64,11 @@ pub fn merged(base: Standing, ours: Standing, theirs: Standing) -> Standing {
     },
   }
 
-  Standing { board, record, is_won: ours.is_won }
+  SavedTree { board, record, is_won: ours.is_won }
 }
 
 fn hints_of_both(base: Record, ours: Record, theirs: Record) -> Size {
   if ours.hints <= base.hints or theirs.hints <= base.hints { return max(ours.hints, theirs.hints) }
-  is_repeat = theirs.last_hinted is some(board) and ours.last_hinted?.looks_like(board) == true
+  is_repeat = theirs.last_hinted is some(board) and ours.repeats_last_hint(board)
   theirs.hints + (ours.hints - base.hints) - Int(is_repeat)
 }

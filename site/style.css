@@ -4,6 +4,7 @@
 
 :root {
   --night: #0e1611;
+  --dusk: #18231b;
   --cream: #f8efdc;
   --faint: #b9c4ad;
   --font-size: 15px;
@@ -118,13 +119,11 @@ main { grid-area: main; padding: 0 2rem 1rem }
 .toolbar { display: flex; flex: none; justify-content: center; gap: 0.4rem }
 .tool { min-width: 5.75rem; min-height: 44px }
 
-.help, .question { background: #18231b; color: var(--cream) }
-:is(.help, .question) h2 { font: 600 1.5rem var(--font-heading) }
-.question button { flex: auto }
+.guide > header { display: flex; align-items: center; justify-content: space-between }
+.guide > header h2 { margin: 0 }
 
-.help { width: 36rem }
-.help header { display: flex; align-items: center; justify-content: space-between }
-.help h2 { margin: 0 }
+.help { width: 36rem; color: var(--cream); background: var(--dusk) }
+.help h2 { font: 600 1.5rem var(--font-heading) }
 .help li + li { margin-top: 0.4rem }
 .help strong { color: #ffd28a }
 .help :is(.met, .over) { padding: 0.05em 0.45em; border-radius: 1em; color: white }
@@ -156,9 +155,8 @@ main { grid-area: main; padding: 0 2rem 1rem }
 }
 
 .book > *, .book > header > button { margin: 0 }
-.book > header { display: flex; align-items: center; justify-content: space-between }
-.book :is(h2, h3, p, ul) { margin: 0 }
-.book h2 { font: 600 1.75rem var(--font-heading) }
+.book :is(h3, p, ul) { margin: 0 }
+.book > header h2 { font: 600 1.75rem var(--font-heading) }
 .book h3 { font: 600 1.15rem var(--font-heading) }
 .book h3 small { font-size: 1em; font-style: italic; font-weight: 400 }
 .book ul { padding: 0; list-style: none }
@@ -242,15 +240,21 @@ main { grid-area: main; padding: 0 2rem 1rem }
 .book .entry[aria-current="true"] { box-shadow: 0 0 0 2px var(--ink) }
 .book .entry:focus-visible { outline: 3px solid var(--rust); outline-offset: 1px }
 
-.book .question { color: var(--ink); background: #fffaee }
-.book .question h2 { margin-bottom: 0.5rem; font-size: 1.5rem }
-.book .question button { flex: none; min-height: 44px }
+.question h2 { font: 600 1.5rem var(--font-heading) }
+
+.starting-over { color: var(--cream); background: var(--dusk) }
+.starting-over button { flex: auto }
+
+/* This question opens over the book, so it's ink on paper too. */
+.forgetting { color: var(--ink); background: #fffaee }
+.forgetting h2 { margin: 0 0 0.5rem }
+.forgetting button { flex: none; min-height: 44px }
 
 /* The answers keep to one side of the Forget buttons, so that neither opens under a finger however
    the list is scrolled. In a narrow window those are at the right, and in a wide one they may be
    just left of the middle too. */
-.book .question footer { flex-flow: row nowrap; justify-content: end }
-@media (width <= 44rem) { .book .question footer { justify-content: start } }
+.forgetting footer { flex-flow: row nowrap; justify-content: end }
+@media (width <= 44rem) { .forgetting footer { justify-content: start } }
 
 /* A mouse in a large window gets slimmer tools, whose clear edges still take a press. */
 @media (width > 75rem) and (height >= 50rem) and (not (pointer: coarse)) {

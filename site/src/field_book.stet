@@ -1,10 +1,10 @@
 // The field book: a dialog that shows how far the player has got with each tree.
 import icons { Icon }
 import locale
-import widgets/dialog
 import widgets/tabs
 import ./address
 import ./calendar
+import ./dialogs { Confirmation, Guide }
 import ./forest { Tree, Wood }
 import ./game
 import ./play/book { Entry, Leaf, State }
@@ -20,22 +20,10 @@ pub view FieldBook() {
     if tree != address.tree { address.open(tree) }
   }
 
-  <button class="ghost" aria-label="Field book" on.click={@is_open = true}>
-    <Icon name={icons.notebook_text}/>
-    <span>"Field book"</span>
-  </button>
-  if @is_open {
-    <dialog.Dialog class="book light" aria-label="Field book" on.close={@is_open = false}>
-      <header>
-        <h2>"Field book"</h2>
-        <button class="ghost icon" aria-label="Close" on.click={@is_open = false}>
-          <Icon name={icons.x}/>
-        </button>
-      </header>
-      <Today on.choose={choose(value)}/>
-      <Chapters on.choose={choose(value)}/>
-    </dialog.Dialog>
-  }
+  <Guide class="book light" title="Field book" icon={icons.notebook_text} is_open={edit @is_open}>
+    <Today on.choose={choose(value)}/>
+    <Chapters on.choose={choose(value)}/>
+  </Guide>
 }
 
 // This comes first in the book, and keeps up with the date while it's open.
@@ -149,24 +137,19 @@ view ForgetQuestion(question: Question, on.close) {
     on.close()
   }
 
-  <dialog.AlertDialog
-    class="question"
-    aria-labelledby="forget-title"
-    aria-describedby="forget-detail"
-    on.close={on.close()}
+  <Confirmation
+    class="forgetting"
+    title="Forget {question.tree.title()}?"
+    no="Keep it"
+    yes="Forget it"
+    on.no={on.close()}
+    on.yes={forget()}
   >
-    <h2 id="forget-title">"Forget {question.tree.title()}?"</h2>
-    <p id="forget-detail">
-      "It loses its stretches and marks. This can't be undone."
-      if not saving.progress.record_for(question.tree.id()).is_free_of_hints() {
-        " Any hints still count, so it can't be won unaided."
-      }
-    </p>
-    <footer>
-      <button autofocus on.click={on.close()}>"Keep it"</button>
-      <button class="danger" on.click={forget()}>"Forget it"</button>
-    </footer>
-  </dialog.AlertDialog>
+    "It loses its stretches and marks. This can't be undone."
+    if not saving.progress.record_for(question.tree.id()).is_free_of_hints() {
+      " Any hints still count, so it can't be won unaided."
+    }
+  </Confirmation>
 }
 
 view WoodPages(wood: Wood, on.choose: Tree) {

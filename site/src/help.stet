@@ -1,29 +1,17 @@
 // The rules and the controls, in a dialog.
-import icons { Icon }
-import widgets/dialog
+import icons
 import widgets/shortcuts
+import ./dialogs { Guide }
 import ./toolbar
 
 pub view Help() {
   var is_open = false
 
-  <button class="ghost" aria-label="How to play" on.click={@is_open = true}>
-    <Icon name={icons.book_open}/>
-    <span>"How to play"</span>
-  </button>
-  if @is_open {
-    <dialog.Dialog class="help" aria-label="How to play" on.close={@is_open = false}>
-      <header>
-        <h2>"How to play"</h2>
-        <button class="ghost icon" aria-label="Close" on.click={@is_open = false}>
-          <Icon name={icons.x}/>
-        </button>
-      </header>
-      <Rules/>
-      <Hints/>
-      <Controls/>
-    </dialog.Dialog>
-  }
+  <Guide class="help" title="How to play" icon={icons.book_open} is_open={edit @is_open}>
+    <Rules/>
+    <Hints/>
+    <Controls/>
+  </Guide>
 }
 
 view Rules() {

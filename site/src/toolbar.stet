@@ -1,8 +1,8 @@
 // The buttons under the bark, and the keys that do the same.
 import icons { Icon }
-import widgets/dialog
 import widgets/shortcuts { Command, Listener }
 import ./address
+import ./dialogs { Confirmation }
 import ./game
 import ./play/play { Play }
 
@@ -64,25 +64,16 @@ pub view Toolbar() {
 }
 
 view StartOverQuestion() {
-  fn keep() { game.make((edit play) => play.keep_board()) }
-
-  <dialog.AlertDialog
-    class="question"
-    aria-labelledby="question-title"
-    aria-describedby="question-detail"
-    on.close={keep()}
+  <Confirmation
+    class="starting-over"
+    title="Start over?"
+    no="Keep my board"
+    yes="Clear the board"
+    on.no={game.make((edit play) => play.keep_board())}
+    on.yes={game.make((edit play) => play.start_over())}
   >
-    <h2 id="question-title">"Start over?"</h2>
-    <p id="question-detail">
-      "This takes back every stretch and mark on this tree. Undo can bring them back, but only until you leave the tree or reload."
-    </p>
-    <footer>
-      <button autofocus on.click={keep()}>"Keep my board"</button>
-      <button class="danger" on.click={game.make((edit play) => play.start_over())}>
-        "Clear the board"
-      </button>
-    </footer>
-  </dialog.AlertDialog>
+    "This takes back every stretch and mark on this tree. Undo can bring them back, but only until you leave the tree or reload."
+  </Confirmation>
 }
 
 // This goes beside a hint's words.

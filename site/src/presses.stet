@@ -5,8 +5,16 @@ import browser
 const double_press_time = 500ms
 const finger_width = 44.0
 
-// `dialogs` is how many were open as it went down.
-data Press { x: F64, y: F64, dialogs: Size }
+// Where a press went down, and how many dialogs were open just before it could do anything.
+data Press { x: F64, y: F64, open_dialogs: Size }
+
+// No dialog tells this file that it has opened or closed. But each one that does changes the count
+// of open dialogs, so if two presses find different counts, that's taken to be the first one's
+// work.
+fn Press.is_stray_after(self, first: Press) -> Bool {
+  has_dialog_changed = @open_dialogs != first.open_dialogs
+  has_dialog_changed and (@x - first.x).hypot(@y - first.y) <= finger_width
+}
 
 // The last press that counted, until it's too long ago to be half of a double press.
 var recent: Press? = none
@@ -18,8 +26,8 @@ var is_stray = false
 pub fn drop_strays() {
   window.on_pointerdown(event => begin(event), capture: true)
   window.on_pointermove(event => if event.buttons != 0 { drop_if_stray(event) }, capture: true)
-  window.on_pointerup(_ => let_go(), capture: true)
-  window.on_pointercancel(_ => let_go(), capture: true)
+  window.on_pointerup(_ => double_press_timer(), capture: true)
+  window.on_pointercancel(_ => double_press_timer(), capture: true)
 
   // These would move the focus, scroll, and press a button. A key's click has no `detail`.
   window.on_mousedown(event => drop_if_stray(event), capture: true)
@@ -34,22 +42,22 @@ pub fn drop_strays() {
 }
 
 fn begin(event: browser.PointerEvent) {
-  dialogs = document.query_selector_all("dialog[open]").size
-  press = Press { x: event.client_x, y: event.client_y, dialogs }
-  @is_stray = @recent is some(first)
-    and press.dialogs != first.dialogs
-    and (press.x - first.x).hypot(press.y - first.y) <= finger_width
+  open_dialogs = document.query_selector_all("dialog[open]").size
+  press = Press { x: event.client_x, y: event.client_y, open_dialogs }
+  @is_stray = @recent is some(first) and press.is_stray_after(first)
   if @is_stray {
     drop(event)
   } else {
-    let_go.stop()
+    // This press's own time won't begin until it's let go.
+    double_press_timer.stop()
     @recent = press
   }
 }
 
-// If the first press keeps the page busy for longer than this, the second is still heard before the
-// sleep ends, which a reading of the clock would miss.
-action let_go() {
+// Starts as a press is let go, and ends the time in which another could be its second half. If the
+// first press keeps the page busy for longer than that, the second is still heard before the sleep
+// ends, which a reading of the clock would miss.
+action double_press_timer() {
   skip if running
 
   await sleep(double_press_time)

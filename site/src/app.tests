@@ -37,7 +37,7 @@ fn saved_answer(pin: Pin) -> Text {
 test "a link opens the clues that it always has, and a board that was saved for it still fits" {
   set_time_limit(120s)
   pin = pins.all[each(0..pins.all.size)]
-  sitting = sit_at(pin.id, pin.totals.size, pin.answer.size)
+  sitting = sit_at(pin.id)
   var numbers = List<Text>(), totals = List.filled(pin.totals.size, Text("."))
   for line in sitting.tab.texts(css(".table li")) {
     match line.words().list() {
@@ -63,12 +63,12 @@ test "a solved lesson is counted, and leads on to the next" {
   expect lesson.tab.texts(css("h2 .badge")) == ["Unaided"]
   expect lesson.tab.texts(css("[role=tab] small"))[..2] == ["Start here · 1 solved", "Easy"]
   lesson.tab.click("On to the next")
-  wait(200ms)
+  lesson.wait_for_puzzle()
   expect lesson.tab.texts(css("h2")) == ["Lesson 2: Meet halfway"] and not lesson.is_solved()
   expect lesson.tab.address() == "/?tree=hazel-2"
 
   lesson.tab.back()
-  wait(200ms)
+  lesson.wait_for_puzzle()
   expect lesson.is_solved()
 }
 
@@ -81,7 +81,7 @@ test "the last lesson leads to the birches, and the last birch nowhere" {
 }
 
 test "each wood opens where it was left, and so does the page" {
-  tab = sit_at("birch-7", 6, 4).tab
+  tab = sit_at("birch-7").tab
   tab.click(css("[role=tab]", showing: "Beech"))
   expect tab.texts(css("h2")) == ["Beech no. 1"]
   tab.click(css("[role=tab]", showing: "Birch"))
@@ -95,11 +95,10 @@ test "shelves and marks are still there after a visit to another tree, and after
   lesson.drag("B2", -2)
   lesson.tap("A1")
   lesson.tab.click("Previous tree")
-  wait(200ms)
+  lesson.wait_for_puzzle()
   expect lesson.drawn() == ["...#..", "..#..#", ".#..#."]
   lesson.tab.click("Next tree")
-  lesson.tab.reload()
-  wait(200ms)
+  lesson.reload()
   expect lesson.drawn() == ["x#.#..", "##...#", "..#.#."]
 }
 
@@ -162,8 +161,7 @@ test "if the moves that it missed were on another tree, its own move stands" {
 test "the game can be played when nothing can be saved, or what's saved is nonsense" {
   lesson = first_lesson()
   lesson.tab.store(:local, "shelves", "nonsense")
-  lesson.tab.reload()
-  wait(200ms)
+  lesson.reload()
   lesson.tab.set_storage_full(true)
   lesson.drag("B1", 2)
   expect lesson.is_solved()
@@ -227,7 +225,7 @@ test "Tab reaches every canvas and every button that a pointer can use" {
 
 test "the largest tree fits a phone, with the trunk and every button in view" {
   set_time_limit(120s)
-  tab = sit_at("oak-1", 12, 9).tab
+  tab = sit_at("oak-1").tab
   tab.resize(360, 700)
   wait(200ms)
   expect not tab.overflows_horizontally(css("html"))
@@ -244,7 +242,7 @@ test "leaving a tree before it has grown shows only the one that was chosen last
   expect lesson.tab.is_visible("Growing the fungi…") and lesson.tab.is_disabled("Hint")
   lesson.tab.press("h")
   lesson.tab.back()
-  wait(200ms)
+  lesson.wait_for_puzzle()
   expect lesson.drawn() == [".#.#..", ".#....", "..#.#."] and lesson.tab.is_enabled("Hint")
 }
 

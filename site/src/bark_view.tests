@@ -1,6 +1,6 @@
 import test_tabs { TestColor, css, wait }
 import ./helpers {
-  Sitting, bark, birch_for, first_birch, first_lesson, seam_lesson, sit_at, totals_lesson,
+  Sitting, bark, first_birch, first_lesson, laptop, seam_lesson, sit_at, totals_lesson,
 }
 
 with test_tabs
@@ -136,7 +136,7 @@ test "a clue that's over is spiky too, for someone who can't tell red from green
 }
 
 test "a total is cream while it's short, and follows a drag before it's let go" {
-  birch = sit_at("birch-1", 6, 4)
+  birch = sit_at("birch-1")
   wait(1s)
   expect ["A5", "D5"].map(cell => birch.color(cell, across: 0.32)) == [green, cream]
   birch.point_at("D3")
@@ -260,7 +260,7 @@ test "a clue shows the number that's wanted, and not the count so far" {
 }
 
 test "a brush that jumps marks the cells that it skipped, but not a shelf, as one step to undo" {
-  birch = birch_for(:mouse, 1100, 750)
+  birch = sit_at("birch-1", screen: laptop)
   birch.point_at("D1")
   birch.tab.pointer_down()
   birch.point_at("D4")
@@ -272,7 +272,7 @@ test "a brush that jumps marks the cells that it skipped, but not a shelf, as on
 }
 
 test "a brush that runs off the canvas goes on round the trunk, as one step to undo" {
-  birch = birch_for(:mouse, 1100, 750)
+  birch = sit_at("birch-1", screen: laptop)
   expect birch.point("B3", across: -2.5).0 < 0.0
   birch.drag("B3", -3)
   expect birch.marks() == "A3 B3 E3 F3"

@@ -1,8 +1,8 @@
 // The tree of the day on the page, at dates and in time zones of the tests' choosing.
 import clock { FakeClock }
-import test_tabs { BrowserTab, css, open_blank_tab, wait }
+import test_tabs { css, open_blank_tab, wait }
 import time
-import ./helpers { Sitting, open_begun_list }
+import ./helpers { Sitting, open_begun_list, sit_at }
 
 with test_tabs, Clock = FakeClock { ms: 1_798_502_400_000 }
 
@@ -13,14 +13,8 @@ fn wait_until(moment: Str) {
   wait((time.parse(moment) else panic("{moment}")) - Clock.now())
 }
 
-fn open_today(zone: Str = "UTC") -> BrowserTab {
-  tab = open_blank_tab(browser: zone)
-  tab.set_time_zone(zone)
-  tab.visit("/?tree=today")
-  tab.set_frame_rate(10)
-  wait(200ms)
-  tab
-}
+// Each zone has a browser of its own.
+fn sit_at_today(zone: Str) -> Sitting { sit_at("today", browser: zone, zone: zone) }
 
 test "the address of today's tree becomes its own, by the player's date, early or late" {
   set_time_limit(180s)
@@ -29,7 +23,7 @@ test "the address of today's tree becomes its own, by the player's date, early o
   for (date, id) in days {
     for hour in ["00:01", "23:59"] {
       wait_until("{date}T{hour}:00{offset}")
-      tab = open_today(zone: zone)
+      tab = sit_at_today(zone).tab
       expect tab.address() == "/?tree={id}"
       tab.close()
     }
@@ -41,7 +35,7 @@ const offer = css(".today button")
 test "midnight changes what the book offers, but not the open tree" {
   set_time_limit(120s)
   wait_until("2027-01-09T23:59:57+13:00")
-  tab = open_today(zone: "Pacific/Auckland")
+  tab = sit_at_today("Pacific/Auckland").tab
   for button in ["Hint", "Field book"] { tab.click(button) }
   expect tab.name_of(offer) == "Pine no. 5008, begun, 1 hint"
   expect tab.texts(css(".book h3"))[0] == "Tree of the day"
@@ -57,8 +51,9 @@ test "midnight changes what the book offers, but not the open tree" {
 test "the tree of the day is new as soon as it's forgotten" {
   set_time_limit(120s)
   wait_until("2027-01-09T12:00:00Z")
-  tab = open_today()
-  Sitting { tab, girth: 10, height: 7 }.tap("A1")
+  pine = sit_at_today("UTC")
+  tab = pine.tab
+  pine.tap("A1")
   open_begun_list(tab)
   expect tab.name_of(offer) == "Pine no. 5008, begun"
   for button in ["Forget Pine no. 5008", "Forget it"] { tab.click(button) }
@@ -68,7 +63,7 @@ test "the tree of the day is new as soon as it's forgotten" {
 // Wins some trees late in the evening, when it's already the next day in UTC, and reads the run.
 fn run_after(day: Int, wins: [Str], hour: Int = 22) -> Text {
   wait_until("2027-01-{day}T{hour}:00:00-08:00")
-  sitting = Sitting { tab: open_today(zone: "America/Los_Angeles"), girth: 0, height: 0 }
+  sitting = sit_at_today("America/Los_Angeles")
   for tree in wins {
     sitting.go_to(tree)
     sitting.solve_by_hints()

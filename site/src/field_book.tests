@@ -1,4 +1,4 @@
-import test_tabs { TestColor, css, open_blank_tab, open_tab, role, wait }
+import test_tabs { TestColor, css, open_tab, role, wait }
 import ./helpers { Sitting, first_birch, names_in_book, sit_at }
 
 with test_tabs
@@ -83,8 +83,7 @@ test "a hint counts unless its board is the last one's, and the first win fixes 
   birch = first_birch()
   tab = birch.tab
   birch.press("h escape h")
-  tab.reload()
-  wait(200ms)
+  birch.reload()
   tab.click("Hint")
   expect look_up(birch, 1)[0] == "Birch no. 1, begun, 1 hint"
   for button in ["Do it", "Hint"] { tab.click(button) }
@@ -116,31 +115,27 @@ const saved_before_the_book = `{"boards":{"birch-1":{"reaches":[2,0,0,0,1,1,1,2,
 
 test "boards and wins from before the book are kept, and their hints are unknown" {
   set_time_limit(120s)
-  tab = open_blank_tab()
-  tab.store(:local, "shelves", saved_before_the_book)
-  tab.visit("/?tree=birch-1")
-  tab.set_frame_rate(10)
-  wait(200ms)
-  birch = Sitting { tab, girth: 6, height: 4 }
+  birch = sit_at("birch-1", saved: saved_before_the_book)
+  tab = birch.tab
   expect birch.is_solved() and birch.badge() == "Solved"
   expect [1, 2].map(it => look_up(birch, it)[0]) == ["Birch no. 1, solved", "Birch no. 2, begun"]
 
   tab.click("Next tree")
-  wait(200ms)
+  birch.wait_for_puzzle()
   birch.point_at("A3")
   expect birch.message().starts_with("A3 is marked as bare.")
   birch.grow(["o..===", "o.=o.=", "..o.o=", ".o==.."])
   expect look_up(birch, 2) == ["Birch no. 2, solved", "2 solved, 0 unaided"]
 
   tab.click("Next tree")
-  wait(200ms)
+  birch.wait_for_puzzle()
   birch.grow(["=.o===", "..=o.o", "...==o", "o.=o.="])
   expect look_up(birch, 3) == ["Birch no. 3, unaided", "3 solved, 1 unaided"]
 }
 
 test "no key, wherever the focus is in the book, changes the game or what's saved" {
   set_time_limit(180s)
-  lesson = sit_at("hazel-4", 6, 3)
+  lesson = sit_at("hazel-4")
   tab = lesson.tab
   lesson.press("right space down space ctrl+z h")
   (screen, saved) = (tab.screen(), tab.stored(:local, "shelves"))
@@ -178,7 +173,7 @@ fn first_row(oak: Sitting) -> List<TestColor> {
 
 test "the box opens a tree of the wood that's shown, and refuses anything else" {
   set_time_limit(120s)
-  oak = sit_at("oak-120", 12, 9)
+  oak = sit_at("oak-120")
   tab = oak.tab
   (colors, saved) = (first_row(oak), tab.stored(:local, "shelves"))
   for button in ["Field book", chapter("Birch")] { tab.click(button) }
@@ -215,33 +210,32 @@ test "the lessons' box refuses in words of its own" {
 
 test "the Begun list has each tree with a mark or a hint, and the book leaves Redo alone" {
   set_time_limit(120s)
-  oak = sit_at("oak-1", 12, 9)
-  tab = oak.tab
+  sitting = sit_at("oak-1")
+  tab = sitting.tab
   for button in ["Field book", chapter("Begun")] { tab.click(button) }
   expect tab.texts(counts) == ["0 trees"] and tab.is_visible(css(".book .empty"))
   tab.press("escape")
-  oak.tap("A1")
-  birch = Sitting { tab, girth: 6, height: 4 }
-  birch.go_to("birch-10")
-  birch.tap("A3")
-  birch.go_to("birch-2")
+  sitting.tap("A1")
+  sitting.go_to("birch-10")
+  sitting.tap("A3")
+  sitting.go_to("birch-2")
   tab.click("Hint")
-  birch.go_to("birch-1")
-  birch.tap("A3")
+  sitting.go_to("birch-1")
+  sitting.tap("A3")
   for button in ["Undo", "Field book", chapter("Begun")] { tab.click(button) }
   expect names_in_book(tab, ".begun")
     == ["Birch no. 2, begun, 1 hint", "Birch no. 10, begun", "Oak no. 1, begun"]
 
   for button in [chapter("Birch"), "Birch no. 1, new", "Redo"] { tab.click(button) }
-  birch.point_at("A3")
-  expect birch.message().starts_with("A3 is marked as bare.")
+  sitting.point_at("A3")
+  expect sitting.message().starts_with("A3 is marked as bare.")
   for button in ["Field book", chapter("Begun"), "Oak no. 1, begun"] { tab.click(button) }
   expect tab.texts(css("h2")) == ["Oak no. 1"]
 }
 
 test "if another tab wins the begun tree that has the focus, the game's keys still do nothing" {
   set_time_limit(120s)
-  (one, two) = (sit_at("hazel-1", 6, 2), first_birch())
+  (one, two) = (sit_at("hazel-1"), first_birch())
   one.tap("A2")
   for button in ["Field book", chapter("Begun")] { two.tab.click(button) }
   two.tab.focus("Lesson 1: Stretch a shelf, begun")

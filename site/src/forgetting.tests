@@ -1,8 +1,6 @@
 // Forgetting a tree from the field book's Begun list.
-import test_tabs { BrowserTab, css, open_tab, role, wait }
-import ./helpers {
-  Sitting, birch_for, first_birch, names_in_book, open_begun_list, press_twice, sit_at,
-}
+import test_tabs { BrowserTab, css, role, wait }
+import ./helpers { Sitting, first_birch, names_in_book, open_begun_list, press_twice, sit_at }
 
 with test_tabs
 
@@ -26,21 +24,20 @@ fn is_fresh(tab: BrowserTab) -> Bool {
 
 // Marks A3 on birch-2 and birch-10, and A1 on oak-1, which is left open under the Begun list.
 fn three_marks() -> Sitting {
-  birch = sit_at("birch-2", 6, 4)
-  birch.tap("A3")
-  birch.go_to("birch-10")
-  birch.tap("A3")
-  oak = Sitting { ..birch, girth: 12, height: 9 }
-  oak.go_to("oak-1")
-  oak.tap("A1")
-  open_begun_list(oak.tab)
-  oak
+  sitting = sit_at("birch-2")
+  sitting.tap("A3")
+  sitting.go_to("birch-10")
+  sitting.tap("A3")
+  sitting.go_to("oak-1")
+  sitting.tap("A1")
+  open_begun_list(sitting.tab)
+  sitting
 }
 
 test "a forgotten tree is new, and the others keep their marks and their steps to undo" {
   set_time_limit(120s)
-  oak = three_marks()
-  tab = oak.tab
+  sitting = three_marks()
+  tab = sitting.tab
   tab.click("Forget Birch no. 10")
   expect tab.name_of(question) == "Forget Birch no. 10?" and tab.is_focused("Keep it")
   expect tab.texts(css(".question p"))
@@ -52,17 +49,15 @@ test "a forgotten tree is new, and the others keep their marks and their steps t
   expect tab.is_visible("Birch no. 10, new")
 
   for button in ["Close", "Undo"] { tab.click(button) }
-  expect not is_marked(oak, "A1")
+  expect not is_marked(sitting, "A1")
   tab.click("Redo")
-  expect is_marked(oak, "A1")
-  tab.reload()
-  wait(200ms)
-  expect is_marked(oak, "A1")
-  birch = Sitting { tab, girth: 6, height: 4 }
-  birch.go_to("birch-2")
-  expect is_marked(birch, "A3")
-  birch.go_to("birch-10")
-  expect not is_marked(birch, "A3") and is_fresh(tab)
+  expect is_marked(sitting, "A1")
+  sitting.reload()
+  expect is_marked(sitting, "A1")
+  sitting.go_to("birch-2")
+  expect is_marked(sitting, "A3")
+  sitting.go_to("birch-10")
+  expect not is_marked(sitting, "A3") and is_fresh(tab)
 }
 
 test "by keys, Keep it and Escape change nothing, and the focus always has somewhere to go" {
@@ -127,7 +122,7 @@ test "the question goes if another tab changes the board, and a yes clears that 
 
 test "it stays if another tab plays on another tree" {
   set_time_limit(120s)
-  (one, two) = (first_birch(), sit_at("birch-2", 6, 4))
+  (one, two) = (first_birch(), sit_at("birch-2"))
   one.tap("A3")
   open_begun_list(one.tab)
   one.tab.click("Forget Birch no. 1")
@@ -147,8 +142,7 @@ test "a hinted tree is new once it's forgotten, but can't be won unaided" {
   expect tab.has_text(question, "Any hints still count, so it can't be won unaided.")
   tab.click("Forget it")
   expect tab.texts(counts) == ["0 trees"]
-  tab.reload()
-  wait(200ms)
+  birch.reload()
   tab.click("Field book")
   expect tab.is_visible("Birch no. 1, new, 1 hint")
   tab.click("Close")
@@ -186,16 +180,18 @@ test "a board that was already bare loses its hint and its Redo too, in every ta
 
 test "a tree from before the book can be forgotten before its puzzle is set, and isn't unaided" {
   set_time_limit(120s)
-  tab = open_tab("/?tree=birch-1")
-  tab.set_frame_rate(10)
+  birch = first_birch()
+  tab = birch.tab
+
+  // This doesn't wait for the puzzle.
+  tab.reload()
   tab.store(:local, "shelves", `{"boards":{"birch-1":{"reaches":[0,1,0,0,0,0,0,0,0,0,0,0]}}}`)
   open_begun_list(tab)
   forget(tab, "Birch no. 1")
   expect tab.texts(counts) == ["0 trees"] and tab.is_visible("Growing the fungi…")
   tab.click("Close")
-  wait(200ms)
+  birch.wait_for_puzzle()
   expect is_fresh(tab)
-  birch = Sitting { tab, girth: 6, height: 4 }
   birch.solve_first_birch()
   expect birch.badge() == "Solved"
 }
@@ -217,7 +213,7 @@ test "a yes doesn't forget another tab's move that this one hadn't heard of" {
 
 test "if another tab wins or forgets the tree, the question goes and the focus stays in the book" {
   set_time_limit(120s)
-  (lesson, tab) = (sit_at("hazel-1", 6, 2), first_birch().tab)
+  (lesson, tab) = (sit_at("hazel-1"), first_birch().tab)
   lesson.tab.click("Hint")
   open_begun_list(tab)
   tab.click("Forget Lesson 1: Stretch a shelf")
@@ -253,8 +249,7 @@ test "neither a double click nor a press outside the question answers it" {
 
 test "a slow double tap on any part of a Forget button forgets nothing" {
   set_time_limit(300s)
-  (width, height) = each((360, 550), (390, 800), (660, 370))
-  birch = birch_for(:finger, width, height)
+  birch = sit_at("birch-1", pointer: :finger, screen: each((360, 550), (390, 800), (660, 370)))
   tab = birch.tab
   for number in 1..=3 {
     birch.go_to("birch-{number}")

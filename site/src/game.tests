@@ -1,4 +1,4 @@
-import test_tabs { css, role, wait }
+import test_tabs { css, role }
 import ./helpers { bark, first_birch, first_lesson, sit_at }
 
 with test_tabs
@@ -6,8 +6,7 @@ with test_tabs
 test "a hint that's only looked at costs the unaided win, even after a reload" {
   lesson = first_lesson()
   lesson.tab.click("Hint")
-  lesson.tab.reload()
-  wait(200ms)
+  lesson.reload()
   expect lesson.badge() == ""
   lesson.drag("B1", 2)
   expect lesson.badge() == "Solved"
@@ -63,10 +62,10 @@ const no_such_tree = "There's no such tree, so here's your last one."
 
 test "a bad address opens the last tree and says so, and one that names none says nothing" {
   set_time_limit(120s)
-  birch = sit_at("birch-2", 6, 4)
+  birch = sit_at("birch-2")
   for query in ["?tree=oak-10000", "?tree=elm-3", "?tree=", "", "?from=oak-3", "?tree=birch-2"] {
     birch.tab.visit("/{query}")
-    wait(200ms)
+    birch.wait_for_puzzle()
     expect birch.tab.texts(css("h2")) == ["Birch no. 2"] and birch.tab.address() == "/?tree=birch-2"
     expect (birch.message() == no_such_tree)
       == ["?tree=oak-10000", "?tree=elm-3", "?tree="].has(query)
@@ -97,6 +96,6 @@ test "it says so until the player uses the bark or a tool, or changes tree" {
     }
   }
 
-  wait(200ms)
+  birch.wait_for_puzzle()
   expect not ["", no_such_tree].has(birch.message())
 }

@@ -1,41 +1,95 @@
 // What the page tests share. They work out where things are on the canvas for themselves.
 import json
-import test_tabs { BrowserTab, TestColor, css, open_blank_tab, open_tab, wait }
+import test_tabs { BrowserTab, TestColor, css, open_blank_tab, wait }
 import ./play/progress { Progress }
 import ./rules/sketch
 
 pub const bark = css(".bark")
 
-// A tab that's showing a tree, with the number of its columns and rows.
-pub data Sitting { tab: BrowserTab, girth: Int, height: Int }
+pub type Pointer = mouse | finger
 
-pub fn sit_at(tree: Str, girth: Int, height: Int) -> Sitting {
-  tab = open_tab("/?tree={tree}")
+// A window's width and height, in pixels.
+pub type Screen = (Int, Int)
+
+pub const laptop: Screen = (1100, 750)
+
+// A tab that's showing the page.
+pub data Sitting { tab: BrowserTab }
+
+// Opens a tree such as "birch-2" in a new tab, with slow frames, and waits for its puzzle. Tabs of
+// the same browser share their storage, where `saved` is put before the page loads.
+pub fn sit_at(
+  tree: Str,
+  pointer: Pointer = :mouse,
+  screen: Screen? = none,
+  browser: Str = "tab",
+  zone: Str? = none,
+  saved: Str? = none,
+) -> Sitting {
+  tab = open_blank_tab(browser: browser)
+  if pointer == :finger { tab.add_touch_screen() }
+  if screen is some((width, height)) { tab.resize(width, height) }
+  if zone is some(name) { tab.set_time_zone(name) }
+  if saved is not none { tab.store(:local, "shelves", saved) }
   tab.set_frame_rate(10)
+  sitting = Sitting { tab }
+  sitting.go_to(tree)
+  sitting
+}
+
+// This is long enough for the puzzle to be painted too.
+pub fn Sitting.wait_for_puzzle(self) {
   wait(200ms)
-  Sitting { tab, girth, height }
+  expect @tab.count(bark) == 1
+}
+
+// Loads the page again at another tree.
+pub fn Sitting.go_to(self, tree: Str) {
+  @tab.visit("/?tree={tree}")
+  @wait_for_puzzle()
+}
+
+pub fn Sitting.reload(self) {
+  @tab.reload()
+  @wait_for_puzzle()
+}
+
+fn Sitting.tree(self) -> Text { @tab.address().replace("/?tree=", "") }
+
+// How many columns and rows the open tree has.
+pub fn Sitting.size(self) -> (Int, Int) {
+  match @tree().split('-').list() {
+    ["hazel", "1"] => (6, 2)
+    ["hazel", "2"] => (5, 3)
+    ["hazel", _] => (6, 3)
+    ["birch", _] => (6, 4)
+    ["beech", _] => (8, 6)
+    ["pine", _] => (10, 7)
+    ["oak", _] => (12, 9)
+    else => panic("{@tree()} isn't a tree")
+  }
 }
 
 // The answer is `.o==.o` over `.o.o.o`.
-pub fn first_lesson() -> Sitting { sit_at("hazel-1", 6, 2) }
+pub fn first_lesson() -> Sitting { sit_at("hazel-1") }
 
 // The answer is `...o==`, `.=o=.o` and `.o.=o.`, and columns A and C have totals of 0 and 1.
-pub fn totals_lesson() -> Sitting { sit_at("hazel-3", 6, 3) }
+pub fn totals_lesson() -> Sitting { sit_at("hazel-3") }
 
 // The answer is `.o.o==`, `=o...=` and `..o.o.`.
-pub fn seam_lesson() -> Sitting { sit_at("hazel-4", 6, 3) }
+pub fn seam_lesson() -> Sitting { sit_at("hazel-4") }
 
 // The answer is `.=o=.o`, `...==o`, `..=o==` and `.=o=.o`, and columns A and D have totals of 0
 // and 4.
-pub fn first_birch() -> Sitting { sit_at("birch-1", 6, 4) }
+pub fn first_birch() -> Sitting { sit_at("birch-1") }
 
 // A point of a cell such as "B1", given in cells from its top left corner.
 pub fn Sitting.point(self, cell: Str, across: F64 = 0.5, down: F64 = 0.5) -> (F64, F64) {
-  box = @tab.bounding_box(bark)
+  (box, (girth, height)) = (@tab.bounding_box(bark), @size())
   (column, row) = (F64(cell[0] - 'A'), F64(cell[1] - '1'))
   (
-    (0.95 + column + across) * box.width / (F64(@girth) + 1.5),
-    (0.45 + row + down) * box.height / (F64(@height) + 1.3),
+    (0.95 + column + across) * box.width / (F64(girth) + 1.5),
+    (0.45 + row + down) * box.height / (F64(height) + 1.3),
   )
 }
 
@@ -55,10 +109,11 @@ pub fn Sitting.drag(self, cell: Str, columns: Int) {
 // Pulls each bud out to its width in a sketch. It goes a cell at a time, so that the pointer stays
 // in the window when a shelf crosses the seam.
 pub fn Sitting.grow(self, rows: [Str]) {
+  (girth, _) = @size()
   for shelf in sketch.read(rows).shelves {
     for (reach, direction) in [(shelf.left, -1), (shelf.right, 1)] {
       for step in 0..reach {
-        column = (shelf.root.column + step * direction).floor_mod(@girth)
+        column = (shelf.root.column + step * direction).floor_mod(girth)
         @drag("{Char(u8('A' + column))}{shelf.root.row + 1}", direction)
       }
     }
@@ -75,10 +130,11 @@ pub fn Sitting.color(self, cell: Str, across: F64 = 0.5, down: F64 = 0.5) -> Tes
 // Reads a lesson's canvas back, with `#` for a shelf, `x` for a mark and `.` for bare bark.
 pub fn Sitting.drawn(self) -> List<Text> {
   wait(500ms)
+  (girth, height) = @size()
   List.filled_by(
-    @height,
+    height,
     row => List
-      .filled_by(@girth, column => {
+      .filled_by(girth, column => {
         cell = "{Char(u8('A' + column))}{row + 1}"
         middle = @color(cell)
         is_moss = middle.g > 190 and middle.g > middle.r + 25
@@ -134,25 +190,6 @@ pub fn open_begun_list(tab: BrowserTab) {
   for button in ["Field book", css(".book [role=tab]", text: "Begun")] { tab.click(button) }
 }
 
-// Loads the page again at another address, such as "birch-2".
-pub fn Sitting.go_to(self, tree: Str) {
-  @tab.visit("/?tree={tree}")
-  wait(200ms)
-}
-
-pub type Pointer = mouse | finger
-
-// Birch-1, on a touch screen if it's to be played by a finger.
-pub fn birch_for(pointer: Pointer, width: Int, height: Int) -> Sitting {
-  tab = open_blank_tab()
-  if pointer == :finger { tab.add_touch_screen() }
-  tab.resize(width, height)
-  tab.visit("/?tree=birch-1")
-  tab.set_frame_rate(10)
-  wait(200ms)
-  Sitting { tab, girth: 6, height: 4 }
-}
-
 // In pixels, from the window's top left corner.
 pub type Place = (F64, F64)
 
@@ -196,7 +233,6 @@ pub fn saved_in(tab: BrowserTab) -> Progress {
 
 // The open tree's saved marks, such as "A1 C2". A claim in game.stet ties them to the screen.
 pub fn Sitting.marks(self) -> Text {
-  id = @tab.address().replace("/?tree=", "")
-  marks = saved_in(@tab).boards.get(id)?.marks else []
+  marks = saved_in(@tab).boards.get(@tree())?.marks else []
   marks.map(((row, column)) => "{Char(u8('A' + column))}{row + 1}").sorted().join(" ")
 }

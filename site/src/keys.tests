@@ -1,11 +1,11 @@
 // Playing by the keys.
 import test_tabs
-import ./helpers { birch_for }
+import ./helpers { laptop, sit_at }
 
 with test_tabs
 
 test "Space on a shelf and a stretch on open bark make no move" {
-  birch = birch_for(:mouse, 1100, 750)
+  birch = sit_at("birch-1", screen: laptop)
   tab = birch.tab
   birch.press("right up left")
   expect birch.message() == "The 1 at F1 shelters 1 shelf."

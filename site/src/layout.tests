@@ -1,21 +1,19 @@
 // Whether the page fits its window.
 import random
-import test_tabs { BoundingBox, BrowserTab, css, open_blank_tab, wait }
-import ./helpers { Sitting, bark, open_begun_list, sit_at }
+import test_tabs { BoundingBox, BrowserTab, css, wait }
+import ./helpers { Pointer, Screen, Sitting, bark, open_begun_list, sit_at }
 
 with test_tabs
 
 test "the largest tree and its tools are in sight on a short phone, upright or on its side" {
   set_time_limit(120s)
-  tab = sit_at("oak-1", 12, 9).tab
+  tab = sit_at("oak-1").tab
   (width, height) = each((375, 553), (667, 375))
   tab.resize(width, height)
   for box in tab.bounding_boxes(css(".bark, .message, .tool")) {
     expect box.y + box.height <= F64(height)
   }
 }
-
-type Screen = (Int, Int)
 
 fn is_inside(box: BoundingBox, screen: Screen) -> Bool {
   box.x >= 0.0
@@ -37,16 +35,17 @@ fn expect_fit(sitting: Sitting, screen: Screen) -> BoundingBox {
   expect tab.bounding_boxes(css(".tool")).all(tool => tool.height >= 44.0)
   (trunk, box) = (tab.bounding_box(css(".trunk")), tab.bounding_box(bark))
   expect trunk.width >= 60.0 and trunk.height >= 60.0
-  expect box.width / (F64(sitting.girth) + 1.5) >= 24.0
-  expect box.height / (F64(sitting.height) + 1.3) >= 24.0
+  (girth, height) = sitting.size()
+  expect box.width / (F64(girth) + 1.5) >= 24.0
+  expect box.height / (F64(height) + 1.3) >= 24.0
   box
 }
 
 test "a tree fits a short screen all the way to its end, and its bark stays where it began" {
   set_time_limit(300s)
-  (tree, girth, height) = each(("hazel-4", 6, 3), ("birch-1", 6, 4), ("oak-1", 12, 9))
+  tree = each("hazel-4", "birch-1", "oak-1")
   screen = each((360, 550), (375, 553), (660, 370), (844, 390), (1280, 560))
-  sitting = sit_at(tree, girth, height)
+  sitting = sit_at(tree)
   sitting.tab.resize(screen.0, screen.1)
   began = expect_fit(sitting, screen)
   while not sitting.is_solved() {
@@ -73,14 +72,7 @@ fn screens() -> List<Screen> {
 }
 
 // A finger gets larger buttons and larger words than a mouse does.
-fn sit_with(has_touch: Bool, tree: Str, girth: Int, height: Int) -> Sitting {
-  tab = open_blank_tab()
-  if has_touch { tab.add_touch_screen() }
-  tab.visit("/?tree={tree}")
-  tab.set_frame_rate(10)
-  wait(200ms)
-  Sitting { tab, girth, height }
-}
+fn each_pointer() -> Pointer { each(Pointer.mouse, Pointer.finger) }
 
 fn bark_on_each_screen(sitting: Sitting) -> List<BoundingBox> {
   screens().map(screen => {
@@ -91,7 +83,7 @@ fn bark_on_each_screen(sitting: Sitting) -> List<BoundingBox> {
 
 test "the largest tree fits any window that's large enough, however many trees are solved" {
   set_time_limit(300s)
-  oak = sit_with(each(false, true), "oak-9999", 12, 9)
+  oak = sit_at("oak-9999", pointer: each_pointer())
   solved = ["birch", "beech", "pine", "oak"].flat_map(
     wood => List.filled_by(100, i => "\"{wood}-{9999 - i}\"")
   )
@@ -102,7 +94,7 @@ test "the largest tree fits any window that's large enough, however many trees a
 
 test "so does the longest kind of hint, which doesn't move the bark" {
   set_time_limit(300s)
-  birch = sit_with(each(false, true), "birch-6", 6, 4)
+  birch = sit_at("birch-6", pointer: each_pointer())
   began = bark_on_each_screen(birch)
   for _ in 0..11 { birch.tab.press("h") }
   expect birch.message()
@@ -112,8 +104,7 @@ test "so does the longest kind of hint, which doesn't move the bark" {
 
 test "so do the lessons with the longest advice and the longest title, before and after a win" {
   set_time_limit(300s)
-  (tree, girth) = each(("hazel-2", 5), ("hazel-4", 6))
-  lesson = sit_with(each(false, true), tree, girth, 3)
+  lesson = sit_at(each("hazel-2", "hazel-4"), pointer: each_pointer())
   began = bark_on_each_screen(lesson)
   while not lesson.is_solved() { lesson.tab.press("h") }
   expect bark_on_each_screen(lesson) == began
@@ -121,7 +112,7 @@ test "so do the lessons with the longest advice and the longest title, before an
 
 test "the badge of an unaided win and the word of a bad address leave the bark where it was" {
   set_time_limit(300s)
-  lesson = sit_with(each(false, true), "hazel-4", 6, 3)
+  lesson = sit_at("hazel-4", pointer: each_pointer())
   began = bark_on_each_screen(lesson)
   lesson.tab.resize(1280, 800)
   lesson.grow([".o.o==", "=o...=", "..o.o."])
@@ -131,7 +122,7 @@ test "the badge of an unaided win and the word of a bad address leave the bark w
 }
 
 test "a desktop's window keeps the trunk and the bark where they've always been" {
-  tab = sit_at("hazel-4", 6, 3).tab
+  tab = sit_at("hazel-4").tab
   boxes = tab.bounding_boxes(css("canvas, .message"))
   expect boxes.map(box => [box.x, box.y, box.width, box.height].map(it => it.to_fixed(0)).join(" "))
     == ["0 0 427 800", "463 224 780 447", "459 692 789 60"]
@@ -151,7 +142,7 @@ fn expect_book_fit(tab: BrowserTab, screen: Screen) {
 
 test "every part of the book can be reached in any window, with no sideways scrolling" {
   set_time_limit(300s)
-  tab = sit_with(each(false, true), "birch-9990", 6, 4).tab
+  tab = sit_at("birch-9990", pointer: each_pointer()).tab
   records = `"records":{"hazel-4":{"hints":12},"birch-9998":{},"birch-9999":{"hints":188}}`
   tab.store(:local, "shelves", `{"solved":["birch-9998","birch-9999"],` + records + "}")
   for button in ["Field book", "Open"] { tab.click(button) }
@@ -172,13 +163,12 @@ test "every part of the book can be reached in any window, with no sideways scro
 
 test "the Forget buttons and their question fit, and are large enough for a finger" {
   set_time_limit(300s)
-  lesson = sit_with(each(false, true), "hazel-4", 6, 3)
-  tab = lesson.tab
-  lesson.tap("A1")
+  sitting = sit_at("hazel-4", pointer: each_pointer())
+  tab = sitting.tab
+  sitting.tap("A1")
   tab.click("Hint")
-  oak = Sitting { tab, girth: 12, height: 9 }
-  oak.go_to("oak-9999")
-  oak.tap("C1")
+  sitting.go_to("oak-9999")
+  sitting.tap("C1")
   open_begun_list(tab)
   for screen in [(360, 550), (660, 370), (760, 600), (1280, 800)] {
     expect_book_fit(tab, screen)
@@ -204,7 +194,7 @@ test "the Forget buttons and their question fit, and are large enough for a fing
 // scrolled. The margin is for a finger, whose tap a browser moves to a button that's close by.
 test "in any window, the answers are well to one side of every Forget button" {
   set_time_limit(300s)
-  tab = sit_with(each(false, true), "birch-1", 6, 4).tab
+  tab = sit_at("birch-1", pointer: each_pointer()).tab
 
   // The long list has a scroll bar, and the long question has the most lines.
   (birches, title) = each((1, "Birch no. 1"), (40, "Lesson 4: Around the back"))
@@ -228,7 +218,7 @@ test "in any window, the answers are well to one side of every Forget button" {
 
 test "the question of starting over fits, and a second tap on the tool can't answer yes" {
   set_time_limit(300s)
-  lesson = sit_with(each(false, true), "hazel-4", 6, 3)
+  lesson = sit_at("hazel-4", pointer: each_pointer())
   lesson.tap("A1")
   tool = css(".tool", text: "Start over")
   lesson.tab.click(tool)

@@ -1,17 +1,18 @@
 // Double clicks, double taps and held keys, around the dialogs.
-import test_tabs { BrowserTab, css, open_tab, wait }
+import test_tabs { BrowserTab, css, wait }
 import ./helpers {
-  Place, Pointer, Sitting, birch_for, first_birch, hold, middle_of, open_begun_list, press_at,
-  press_twice,
+  Place, Pointer, Screen, first_birch, hold, laptop, middle_of, open_begun_list, press_at,
+  press_twice, sit_at,
 }
 
 with test_tabs
 
+const phone: Screen = (390, 800)
+
 test "a double click on a begun tree in the book only closes the book" {
   set_time_limit(120s)
-  birch = birch_for(:mouse, 1100, 750)
+  birch = sit_at("birch-7", screen: laptop)
   tab = birch.tab
-  birch.go_to("birch-7")
   for cell in ["C2", "A1", "B1"] { birch.tap(cell) }
   for button in ["Undo", "Field book"] { tab.click(button) }
   wait(1s)
@@ -23,7 +24,7 @@ test "a double click on a begun tree in the book only closes the book" {
 
 test "a double click on a new tree opens it bare, and a click a second later counts" {
   set_time_limit(120s)
-  birch = birch_for(:mouse, 1100, 750)
+  birch = sit_at("birch-1", screen: laptop)
   tab = birch.tab
   tab.click("Field book")
   wait(1s)
@@ -39,9 +40,9 @@ test "a double click on a new tree opens it bare, and a click a second later cou
 
 test "a double press on either answer to Start over is one press" {
   set_time_limit(180s)
-  (pointer, width, height) = each((Pointer.mouse, 1100, 750), (Pointer.finger, 390, 800))
+  (pointer, screen) = each((Pointer.mouse, laptop), (Pointer.finger, phone))
   gap = each(150ms, 400ms)
-  birch = birch_for(pointer, width, height)
+  birch = sit_at("birch-1", pointer: pointer, screen: screen)
   tab = birch.tab
   for cell in ["A3", "A4"] { birch.tap(cell) }
   for button in ["Undo", "Start over"] { tab.click(button) }
@@ -62,7 +63,7 @@ test "a double press on either answer to Start over is one press" {
 test "with no dialog involved, both halves of a double press count" {
   set_time_limit(120s)
   pointer = each(Pointer.mouse, Pointer.finger)
-  birch = birch_for(pointer, 1100, 750)
+  birch = sit_at("birch-1", pointer: pointer, screen: laptop)
   tab = birch.tab
   for cell in ["A3", "A4", "B3"] { birch.tap(cell) }
   press_twice(tab, pointer, middle_of(tab, "Undo"), 150ms)
@@ -109,14 +110,14 @@ fn begin_birches(tab: BrowserTab, count: Int) {
 
 test "whatever opens or closes a dialog, a second press there changes nothing, even if it slides" {
   set_time_limit(300s)
-  (pointer, width, height) = each((Pointer.mouse, 1100, 750), (Pointer.finger, 390, 800))
+  (pointer, screen) = each((Pointer.mouse, laptop), (Pointer.finger, phone))
   (gap, slides) = each((150ms, true), (480ms, false))
-  tab = birch_for(pointer, width, height).tab
+  tab = sit_at("birch-1", pointer: pointer, screen: screen).tab
   begin_birches(tab, 14)
   for stop in tour {
     prepare(tab, stop)
     wait(600ms)
-    place: Place = if stop == "outside" { (F64(width) - 4.0, 4.0) } else { middle_of(tab, stop) }
+    place: Place = if stop == "outside" { (F64(screen.0) - 4.0, 4.0) } else { middle_of(tab, stop) }
     dialogs = tab.count(css("dialog"))
     press_at(tab, pointer, place)
     wait(gap)
@@ -135,7 +136,7 @@ test "whatever opens or closes a dialog, a second press there changes nothing, e
 
 test "a press that's further away or later counts, and so does a key" {
   set_time_limit(120s)
-  birch = birch_for(:mouse, 1100, 750)
+  birch = sit_at("birch-1", screen: laptop)
   tab = birch.tab
   birch.tap("A4")
   tab.click("Start over")
@@ -177,12 +178,10 @@ test "whatever opens, answers or closes a dialog, holding its key does just what
   set_time_limit(300s)
   key = each("enter", "space")
   [once, held] = ["one", "other"].map(browser => {
-    tab = open_tab("/?tree=birch-1", browser: browser)
-    tab.set_frame_rate(10)
-    begin_birches(tab, 3)
-    wait(200ms)
-    tab.click("Hint")
-    Sitting { tab, girth: 6, height: 4 }
+    birch = sit_at("birch-1", browser: browser)
+    begin_birches(birch.tab, 3)
+    birch.tab.click("Hint")
+    birch
   }) else panic("there are two")
 
   // Escape closes each dialog in turn, and then there's the tour, with Escape for a press outside.

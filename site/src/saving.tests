@@ -1,8 +1,8 @@
 // Saving again after a save has failed.
 import random
-import test_tabs { BrowserTab, wait }
+import test_tabs { BrowserTab }
 import ./helpers {
-  birch_for, first_birch, names_in_book, open_begun_list, saved_in, sit_at, totals_lesson,
+  first_birch, laptop, names_in_book, open_begun_list, saved_in, sit_at, totals_lesson,
 }
 
 with test_tabs
@@ -16,22 +16,17 @@ fn take_unsaved_hint(tab: BrowserTab) {
   expect tab.is_visible(notice)
 }
 
-fn reload(tab: BrowserTab) {
-  tab.reload()
-  wait(200ms)
-}
-
 test "once there's room, the next move is saved with the hint, and with another tab's mark" {
   set_time_limit(120s)
   birch = first_birch()
   tab = birch.tab
   take_unsaved_hint(tab)
   if each(true, false) { tab.click("Dismiss") }
-  sit_at("birch-2", 6, 4).tap("A3")
+  sit_at("birch-2").tap("A3")
   birch.drag("C1", -1)
   expect not tab.is_visible(notice)
   birch.grow(["..o=.o", "...==o", "..=o==", ".=o=.o"])
-  reload(tab)
+  birch.reload()
   expect birch.is_solved()
   tab.click("Field book")
   expect tab.is_visible("Birch no. 1, solved, 1 hint") and tab.is_visible("Birch no. 2, begun")
@@ -51,7 +46,7 @@ test "if another tab has changed the same board, that one wins, and the hint sti
   birch.point_at("A3")
   expect birch.message().starts_with("A3 is marked as bare.")
   birch.solve_first_birch()
-  reload(tab)
+  birch.reload()
   tab.click("Field book")
   expect tab.is_visible("Birch no. 1, solved, 1 hint")
 }
@@ -85,11 +80,11 @@ test "a tab that didn't hear of the other's save, or of an emptied storage, save
 
 test "a forgetting that couldn't be saved is saved at the next change of tree, with the rest" {
   set_time_limit(120s)
-  birch = birch_for(:mouse, 1100, 750)
+  birch = sit_at("birch-1", screen: laptop)
   tab = birch.tab
   birch.tap("A3")
   tab.click("Next tree")
-  wait(200ms)
+  birch.wait_for_puzzle()
   tab.set_storage_full(true)
   birch.tap("A3")
   open_begun_list(tab)
@@ -97,10 +92,10 @@ test "a forgetting that couldn't be saved is saved at the next change of tree, w
   expect tab.is_visible(notice) and saved_in(tab).boards.get("birch-1")?.marks == [(2, 0)]
 
   tab.set_storage_full(false)
-  sit_at("birch-3", 6, 4).tap("A3")
+  sit_at("birch-3").tap("A3")
   tab.click("Next tree")
   expect not tab.is_visible(notice)
-  reload(tab)
+  birch.reload()
   tab.click("Field book")
   expect names_in_book(tab, ".trees")[..3]
     == ["Birch no. 1, new", "Birch no. 2, begun", "Birch no. 3, begun"]
@@ -108,13 +103,13 @@ test "a forgetting that couldn't be saved is saved at the next change of tree, w
 
 test "an unaided win that couldn't be saved turns into Solved if another tab saves a hint first" {
   set_time_limit(120s)
-  birch = birch_for(:mouse, 1100, 750)
+  birch = sit_at("birch-1", screen: laptop)
   tab = birch.tab
   tab.set_storage_full(true)
   birch.solve_first_birch()
   expect birch.badge() == "Unaided"
   tab.set_storage_full(false)
-  birch_for(:mouse, 1100, 750).tab.click("Hint")
+  sit_at("birch-1", screen: laptop).tab.click("Hint")
   expect birch.badge() == "Solved"
 
   tab.click("Next tree")
@@ -126,14 +121,14 @@ test "an unaided win that couldn't be saved turns into Solved if another tab sav
 
 test "one value that can't be read empties the book without a notice, and the text is kept" {
   set_time_limit(120s)
-  birch = birch_for(:mouse, 1100, 750)
+  birch = sit_at("birch-1", screen: laptop)
   tab = birch.tab
   birch.solve_first_birch()
   saved = tab.stored(:local, "shelves") else panic("nothing was saved")
   spoiled = saved.replace(`"hints":0`, `"hints":-1`)
   expect spoiled != saved
   tab.store(:local, "shelves", spoiled, is_heard: false)
-  reload(tab)
+  birch.reload()
   expect not birch.is_solved() and tab.is_disabled("Start over") and tab.is_enabled("Hint")
   expect not tab.is_visible(notice) and not tab.is_visible("Dismiss")
   tab.click("Field book")
@@ -205,7 +200,7 @@ test "whatever two tabs do as the storage fills and empties, each move with room
     cell = lessons[tree].bare_cells.words().list().get(cells_used[tree])
     if layout.is_grown or cell is none or rng.chance(0.2) {
       sitting.tab.click(if tree == 0 { "Next tree" } else { "Previous tree" })
-      wait(200ms)
+      sitting.wait_for_puzzle()
       open[who] = 1 - tree
     } else if turn >= 5 and rng.chance(0.3) {
       sitting.grow(lessons[tree].answer.map(row => row[..]))

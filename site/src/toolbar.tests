@@ -1,6 +1,6 @@
 import test_tabs { TestColor, css, role, wait }
 import ./helpers {
-  Sitting, bark, birch_for, first_birch, first_lesson, hold, seam_lesson, totals_lesson,
+  Sitting, bark, first_birch, first_lesson, hold, laptop, seam_lesson, sit_at, totals_lesson,
 }
 
 with test_tabs
@@ -69,7 +69,7 @@ test "rolling the bark moves the shelves, the totals and what the pointer finds"
 }
 
 test "Undo and Redo leave the bark rolled, and a reload unrolls it and drops their steps" {
-  birch = birch_for(:mouse, 1100, 750)
+  birch = sit_at("birch-1", screen: laptop)
   tab = birch.tab
   for _ in 0..2 { tab.click("Roll left") }
 
@@ -82,8 +82,7 @@ test "Undo and Redo leave the bark rolled, and a reload unrolls it and drops the
     expect birch.message() == "C2 is {state}."
   }
 
-  tab.reload()
-  wait(200ms)
+  birch.reload()
   birch.point_at("C2")
   expect birch.message() == "C2 is marked as bare."
   expect tab.is_disabled("Undo") and tab.is_disabled("Redo")
@@ -365,8 +364,7 @@ test "no one press of any button loses the work that was saved before it" {
     lesson.tab.point_at(css(".page"), button.x + button.width / 2.0, button.y + button.height / 2.0)
     lesson.tab.pointer_down()
     lesson.tab.pointer_up()
-    lesson.tab.visit("/?tree=hazel-4")
-    wait(200ms)
+    lesson.go_to("hazel-4")
     expect lesson.tab.has_text(css(".table ul"), "The 2 at D1 spans D to E")
     lesson.tab.store(:local, "shelves", saved)
   }
@@ -401,8 +399,7 @@ test "Start over asks first, and clears the board only when it's told to, as one
   tab.press("enter")
   expect not tab.is_visible(question) and tab.is_focused("Start over") and tab.is_visible("Hint")
   expect has_work(birch) == [true, true]
-  tab.reload()
-  wait(200ms)
+  birch.reload()
   expect has_work(birch) == [true, true]
 
   tab.click("Start over")
@@ -466,18 +463,18 @@ test "a yes doesn't clear another tab's move that this one hadn't heard of" {
 
 test "the question goes with the browser's Back, and neither tree is cleared" {
   set_time_limit(120s)
-  lesson = seam_lesson()
-  lesson.tap("A3")
-  lesson.tab.click("Next tree")
-  wait(200ms)
-  birch = Sitting { ..lesson, height: 4 }
-  birch.tap("A3")
-  birch.tab.click("Start over")
-  expect birch.tab.is_visible(question)
-  birch.tab.back()
-  wait(200ms)
-  expect not lesson.tab.is_visible(question) and is_marked(lesson, "A3")
-  lesson.tab.forward()
-  wait(200ms)
-  expect not birch.tab.is_visible(question) and is_marked(birch, "A3")
+  sitting = seam_lesson()
+  tab = sitting.tab
+  sitting.tap("A3")
+  tab.click("Next tree")
+  sitting.wait_for_puzzle()
+  sitting.tap("A3")
+  tab.click("Start over")
+  expect tab.is_visible(question)
+  tab.back()
+  sitting.wait_for_puzzle()
+  expect not tab.is_visible(question) and is_marked(sitting, "A3")
+  tab.forward()
+  sitting.wait_for_puzzle()
+  expect not tab.is_visible(question) and is_marked(sitting, "A3")
 }

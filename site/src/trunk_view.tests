@@ -186,7 +186,7 @@ test "night falls on the trunk when its puzzle is solved" {
 
 test "a tree that the setter grew can be played to the end" {
   set_time_limit(120s)
-  beech = sit_at("beech-1", 8, 6)
+  beech = sit_at("beech-1")
   beech.grow(["==.=o.o=", "=...o===", "===.=o.o", "=o=.o==.", "=.==o.=o", ".o......"])
   expect not beech.is_solved()
   beech.grow(["........", "........", "........", "........", "........", "=o=....."])

@@ -10,6 +10,5 @@ test "zeros before a tree's number name the same tree, with the same board" {
   birch.go_to("birch-007")
   expect birch.tab.title() == "Birch no. 7 · Shelves Around the Trunk"
   expect birch.message() != "There's no such tree, so here's your last one."
-  birch.point_at("C2")
-  expect birch.message().starts_with("C2 is marked as bare.")
+  expect birch.is_marked("C2")
 }

@@ -1,11 +1,9 @@
 import test_tabs { TestColor, css, open_tab, role, wait }
-import ./helpers { Sitting, first_birch, names_in_book, sit_at }
+import ./helpers {
+  Sitting, begun_tab, chapter, counts, first_birch, names_in_book, open_begun_list, sit_at,
+}
 
 with test_tabs
-
-const counts = css(".book .counts")
-
-fn chapter(title: Str) -> Text { css(".book [role=tab]", text: title) }
 
 // Opens the book to read what it says of one of the first 50 trees, and of their wood.
 fn look_up(sitting: Sitting, number: Int) -> List<Text> {
@@ -122,8 +120,7 @@ test "boards and wins from before the book are kept, and their hints are unknown
 
   tab.click("Next tree")
   birch.wait_for_puzzle()
-  birch.point_at("A3")
-  expect birch.message().starts_with("A3 is marked as bare.")
+  expect birch.is_marked("A3")
   birch.grow(["o..===", "o.=o.=", "..o.o=", ".o==.."])
   expect look_up(birch, 2) == ["Birch no. 2, solved", "2 solved, 0 unaided"]
 
@@ -212,7 +209,7 @@ test "the Begun list has each tree with a mark or a hint, and the book leaves Re
   set_time_limit(120s)
   sitting = sit_at("oak-1")
   tab = sitting.tab
-  for button in ["Field book", chapter("Begun")] { tab.click(button) }
+  open_begun_list(tab)
   expect tab.texts(counts) == ["0 trees"] and tab.is_visible(css(".book .empty"))
   tab.press("escape")
   sitting.tap("A1")
@@ -222,14 +219,13 @@ test "the Begun list has each tree with a mark or a hint, and the book leaves Re
   tab.click("Hint")
   sitting.go_to("birch-1")
   sitting.tap("A3")
-  for button in ["Undo", "Field book", chapter("Begun")] { tab.click(button) }
+  for button in ["Undo", "Field book", begun_tab] { tab.click(button) }
   expect names_in_book(tab, ".begun")
     == ["Birch no. 2, begun, 1 hint", "Birch no. 10, begun", "Oak no. 1, begun"]
 
   for button in [chapter("Birch"), "Birch no. 1, new", "Redo"] { tab.click(button) }
-  sitting.point_at("A3")
-  expect sitting.message().starts_with("A3 is marked as bare.")
-  for button in ["Field book", chapter("Begun"), "Oak no. 1, begun"] { tab.click(button) }
+  expect sitting.is_marked("A3")
+  for button in ["Field book", begun_tab, "Oak no. 1, begun"] { tab.click(button) }
   expect tab.texts(css("h2")) == ["Oak no. 1"]
 }
 
@@ -237,7 +233,7 @@ test "if another tab wins the begun tree that has the focus, the game's keys sti
   set_time_limit(120s)
   (one, two) = (sit_at("hazel-1"), first_birch())
   one.tap("A2")
-  for button in ["Field book", chapter("Begun")] { two.tab.click(button) }
+  open_begun_list(two.tab)
   two.tab.focus("Lesson 1: Stretch a shelf, begun")
   one.drag("B1", 2)
   two.tab.press("h")

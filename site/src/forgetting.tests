@@ -1,21 +1,16 @@
 // Forgetting a tree from the field book's Begun list.
 import test_tabs { BrowserTab, css, role, wait }
-import ./helpers { Sitting, first_birch, names_in_book, open_begun_list, press_twice, sit_at }
+import ./helpers {
+  Sitting, begun_tab, chapter, counts, first_birch, names_in_book, open_begun_list, press_twice,
+  sit_at,
+}
 
 with test_tabs
 
-const question = css(".book .question")
-const counts = css(".book .counts")
-const begun_tab = css(".book [role=tab]", text: "Begun")
+const forget_question = css(".book .question")
 
 fn forget(tab: BrowserTab, title: Str) {
   for button in ["Forget {title}", "Forget it"] { tab.click(button) }
-}
-
-fn is_marked(sitting: Sitting, cell: Str) -> Bool {
-  sitting.point_at(cell)
-  expect sitting.message().starts_with("{cell} is ")
-  sitting.message().starts_with("{cell} is marked as bare.")
 }
 
 fn is_fresh(tab: BrowserTab) -> Bool {
@@ -39,25 +34,25 @@ test "a forgotten tree is new, and the others keep their marks and their steps t
   sitting = three_marks()
   tab = sitting.tab
   tab.click("Forget Birch no. 10")
-  expect tab.name_of(question) == "Forget Birch no. 10?" and tab.is_focused("Keep it")
+  expect tab.name_of(forget_question) == "Forget Birch no. 10?" and tab.is_focused("Keep it")
   expect tab.texts(css(".question p"))
     == ["It loses its stretches and marks. This can't be undone."]
   tab.click("Forget it")
   expect names_in_book(tab, ".begun") == ["Birch no. 2, begun", "Oak no. 1, begun"]
   expect tab.texts(counts) == ["2 trees"] and tab.is_focused("Forget Oak no. 1")
-  tab.click(css(".book [role=tab]", text: "Birch"))
+  tab.click(chapter("Birch"))
   expect tab.is_visible("Birch no. 10, new")
 
   for button in ["Close", "Undo"] { tab.click(button) }
-  expect not is_marked(sitting, "A1")
+  expect not sitting.is_marked("A1")
   tab.click("Redo")
-  expect is_marked(sitting, "A1")
+  expect sitting.is_marked("A1")
   sitting.reload()
-  expect is_marked(sitting, "A1")
+  expect sitting.is_marked("A1")
   sitting.go_to("birch-2")
-  expect is_marked(sitting, "A3")
+  expect sitting.is_marked("A3")
   sitting.go_to("birch-10")
-  expect not is_marked(sitting, "A3") and is_fresh(tab)
+  expect not sitting.is_marked("A3") and is_fresh(tab)
 }
 
 test "by keys, Keep it and Escape change nothing, and the focus always has somewhere to go" {
@@ -67,9 +62,9 @@ test "by keys, Keep it and Escape change nothing, and the focus always has somew
   while not tab.is_focused("Forget Birch no. 2") { tab.press("tab") }
   for answer in ["enter", "escape"] {
     for key in ["enter", "h", "ctrl+z"] { tab.press(key) }
-    expect tab.is_visible(question)
+    expect tab.is_visible(forget_question)
     tab.press(answer)
-    expect not tab.is_visible(question) and tab.is_focused("Forget Birch no. 2")
+    expect not tab.is_visible(forget_question) and tab.is_focused("Forget Birch no. 2")
     expect tab.stored(:local, "shelves") == saved
   }
 
@@ -92,7 +87,7 @@ test "the open tree stays open with nothing to undo or redo, and can still be wo
   open_begun_list(tab)
   forget(tab, "Birch no. 1")
   tab.click("Close")
-  expect tab.address() == "/?tree=birch-1" and is_fresh(tab) and not is_marked(birch, "A3")
+  expect tab.address() == "/?tree=birch-1" and is_fresh(tab) and not birch.is_marked("A3")
   birch.tap("A3")
   tab.click("Field book")
   expect tab.is_visible("Birch no. 1, begun")
@@ -109,15 +104,15 @@ test "the question goes if another tab changes the board, and a yes clears that 
   open_begun_list(one.tab)
   one.tab.click("Forget Birch no. 1")
   two.tap("A4")
-  expect not one.tab.is_visible(question) and one.tab.is_focused("Forget Birch no. 1")
-  expect is_marked(two, "A3") and is_marked(two, "A4")
+  expect not one.tab.is_visible(forget_question) and one.tab.is_focused("Forget Birch no. 1")
+  expect two.is_marked("A3") and two.is_marked("A4")
 
   // It doesn't come back with the board that it was asked about.
   two.tab.click("Undo")
-  expect not one.tab.is_visible(question)
+  expect not one.tab.is_visible(forget_question)
   two.tab.click("Redo")
   forget(one.tab, "Birch no. 1")
-  expect is_fresh(two.tab) and not is_marked(two, "A3")
+  expect is_fresh(two.tab) and not two.is_marked("A3")
 }
 
 test "it stays if another tab plays on another tree" {
@@ -129,7 +124,7 @@ test "it stays if another tab plays on another tree" {
   two.tap("A3")
   one.tab.click("Forget it")
   expect names_in_book(one.tab, ".begun") == ["Birch no. 2, begun"]
-  expect is_marked(two, "A3") and two.tab.is_enabled("Undo")
+  expect two.is_marked("A3") and two.tab.is_enabled("Undo")
 }
 
 test "a hinted tree is new once it's forgotten, but can't be won unaided" {
@@ -139,7 +134,7 @@ test "a hinted tree is new once it's forgotten, but can't be won unaided" {
   tab.click("Hint")
   open_begun_list(tab)
   tab.click("Forget Birch no. 1")
-  expect tab.has_text(question, "Any hints still count, so it can't be won unaided.")
+  expect tab.has_text(forget_question, "Any hints still count, so it can't be won unaided.")
   tab.click("Forget it")
   expect tab.texts(counts) == ["0 trees"]
   birch.reload()
@@ -208,7 +203,7 @@ test "a yes doesn't forget another tab's move that this one hadn't heard of" {
   birch.tab.click("Forget it")
   expect birch.tab.is_focused("Forget Birch no. 1") and birch.tab.stored(:local, "shelves") == newer
   birch.tab.click("Close")
-  expect is_marked(birch, "A3") and is_marked(birch, "A4")
+  expect birch.is_marked("A3") and birch.is_marked("A4")
 }
 
 test "if another tab wins or forgets the tree, the question goes and the focus stays in the book" {
@@ -224,7 +219,7 @@ test "if another tab wins or forgets the tree, the question goes and the focus s
     forget(lesson.tab, "Lesson 1: Stretch a shelf")
   }
 
-  expect not tab.is_visible(question) and tab.is_focused(begun_tab)
+  expect not tab.is_visible(forget_question) and tab.is_focused(begun_tab)
 }
 
 test "neither a double click nor a press outside the question answers it" {
@@ -240,11 +235,11 @@ test "neither a double click nor a press outside the question answers it" {
   tab.double_click("Forget Birch no. 1")
   wait(500ms)
   expect not tab.bounding_box("Forget it").overlaps(button) and tab.is_focused("Keep it")
-  tab.point_at(question, -15.0, -150.0)
+  tab.point_at(forget_question, -15.0, -150.0)
   tab.pointer_down()
   tab.pointer_up()
   for key in ["h", "ctrl+z"] { tab.press(key) }
-  expect tab.is_visible(question) and tab.stored(:local, "shelves") == saved
+  expect tab.is_visible(forget_question) and tab.stored(:local, "shelves") == saved
 }
 
 test "a slow double tap on any part of a Forget button forgets nothing" {
@@ -266,7 +261,7 @@ test "a slow double tap on any part of a Forget button forgets nothing" {
       wait(700ms)
       press_twice(tab, :finger, (box.x + box.width * across, box.y + box.height * down), 700ms)
       expect tab.stored(:local, "shelves") == saved
-      expect tab.name_of(question) == "{button}?"
+      expect tab.name_of(forget_question) == "{button}?"
       tab.press("escape")
     }
   }

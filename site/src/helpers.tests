@@ -150,6 +150,13 @@ pub fn Sitting.is_solved(self) -> Bool {
 
 pub fn Sitting.message(self) -> Text { @tab.texts(css(".message p")).join("") }
 
+// Points at a cell of bark, and reads what the page says of it.
+pub fn Sitting.is_marked(self, cell: Str) -> Bool {
+  @point_at(cell)
+  expect @message().starts_with("{cell} is ")
+  @message().starts_with("{cell} is marked as bare.")
+}
+
 // The lines that a screen reader reads out when they change.
 pub fn Sitting.spoken(self) -> List<Text> {
   @tab.texts(css(".page :is([role=status], [aria-live])")).filter(line => not line.is_empty())
@@ -178,6 +185,14 @@ pub fn Sitting.start_over(self) {
 
 pub fn Sitting.badge(self) -> Text { @tab.texts(css("h2 .badge")).join("") }
 
+// The book's tab for a wood, or for the Begun list.
+pub fn chapter(title: Str) -> Text { css(".book [role=tab]", text: title) }
+
+pub const begun_tab = chapter("Begun")
+
+// The line in the book that counts a chapter's trees.
+pub const counts = css(".book .counts")
+
 // What a screen reader calls each tree in one of the book's lists, such as ".trees".
 pub fn names_in_book(tab: BrowserTab, list: Str) -> List<Text> {
   List.filled_by(
@@ -187,7 +202,7 @@ pub fn names_in_book(tab: BrowserTab, list: Str) -> List<Text> {
 }
 
 pub fn open_begun_list(tab: BrowserTab) {
-  for button in ["Field book", css(".book [role=tab]", text: "Begun")] { tab.click(button) }
+  for button in ["Field book", begun_tab] { tab.click(button) }
 }
 
 // In pixels, from the window's top left corner.

@@ -1,7 +1,7 @@
 // Whether the page fits its window.
 import random
 import test_tabs { BoundingBox, BrowserTab, css, wait }
-import ./helpers { Pointer, Screen, Sitting, bark, open_begun_list, sit_at }
+import ./helpers { Pointer, Screen, Sitting, bark, begun_tab, open_begun_list, sit_at }
 
 with test_tabs
 
@@ -156,7 +156,7 @@ test "every part of the book can be reached in any window, with no sideways scro
     expect is_inside(tab.bounding_box("Close"), (width, height))
   }
 
-  tab.click(css("[role=tab]", text: "Begun"))
+  tab.click(begun_tab)
   expect tab.is_visible("Lesson 4: Around the back, begun, 12 hints")
   for screen in [(360, 550), (660, 370), (760, 600), (1280, 800)] { expect_book_fit(tab, screen) }
 }

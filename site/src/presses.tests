@@ -1,8 +1,8 @@
 // Double clicks, double taps and held keys, around the dialogs.
 import test_tabs { BrowserTab, css, wait }
 import ./helpers {
-  Place, Pointer, Screen, first_birch, hold, laptop, middle_of, open_begun_list, press_at,
-  press_twice, sit_at,
+  Place, Pointer, Screen, begun_tab, first_birch, hold, laptop, middle_of, open_begun_list,
+  press_at, press_twice, sit_at,
 }
 
 with test_tabs
@@ -97,7 +97,7 @@ const tour: List<Text> = [
 // Gets the book ready for a stop on the tour.
 fn prepare(tab: BrowserTab, stop: Str) {
   if stop == "Open" { tab.type("Tree number", "9") }
-  if stop == "Forget Birch no. 3" { tab.click(css(".book [role=tab]", text: "Begun")) }
+  if stop == "Forget Birch no. 3" { tab.click(begun_tab) }
 }
 
 fn begin_birches(tab: BrowserTab, count: Int) {

@@ -43,8 +43,7 @@ test "if another tab has changed the same board, that one wins, and the hint sti
   other = first_birch()
   other.tap("A3")
   other.tab.close()
-  birch.point_at("A3")
-  expect birch.message().starts_with("A3 is marked as bare.")
+  expect birch.is_marked("A3")
   birch.solve_first_birch()
   birch.reload()
   tab.click("Field book")

@@ -370,7 +370,7 @@ test "no one press of any button loses the work that was saved before it" {
   }
 }
 
-const question = css("dialog")
+const start_over_question = css("dialog")
 
 // Birch-1 with C1 stretched to D1, and a mark on A3.
 fn begun_birch() -> Sitting {
@@ -380,13 +380,8 @@ fn begun_birch() -> Sitting {
   birch
 }
 
-fn is_marked(birch: Sitting, cell: Str) -> Bool {
-  birch.point_at(cell)
-  birch.message().starts_with("{cell} is marked as bare.")
-}
-
 fn has_work(birch: Sitting) -> List<Bool> {
-  [birch.tab.has_text(css(".table ul"), "The 3 at C1 spans C to D"), is_marked(birch, "A3")]
+  [birch.tab.has_text(css(".table ul"), "The 3 at C1 spans C to D"), birch.is_marked("A3")]
 }
 
 test "Start over asks first, and clears the board only when it's told to, as one step" {
@@ -397,14 +392,16 @@ test "Start over asks first, and clears the board only when it's told to, as one
   for key in ["h", "ctrl+z"] { tab.press(key) }
   expect tab.is_focused("Keep my board")
   tab.press("enter")
-  expect not tab.is_visible(question) and tab.is_focused("Start over") and tab.is_visible("Hint")
+  expect not tab.is_visible(start_over_question)
+    and tab.is_focused("Start over")
+    and tab.is_visible("Hint")
   expect has_work(birch) == [true, true]
   birch.reload()
   expect has_work(birch) == [true, true]
 
   tab.click("Start over")
   tab.click("Clear the board")
-  expect not tab.is_visible(question) and tab.is_disabled("Start over")
+  expect not tab.is_visible(start_over_question) and tab.is_disabled("Start over")
   expect has_work(birch) == [false, false]
   tab.press("ctrl+z")
   expect has_work(birch) == [true, true] and tab.is_disabled("Undo")
@@ -420,13 +417,13 @@ test "while it asks, the game's keys do nothing, and keeping the board changes n
 
   // A press outside the question takes the focus off its buttons.
   if each(false, true) {
-    tab.point_at(question, -20.0, -20.0)
+    tab.point_at(start_over_question, -20.0, -20.0)
     tab.pointer_down()
     tab.pointer_up()
   }
 
   for key in ["h", "a", "ctrl+z", "ctrl+z", "ctrl+shift+z", "shift+right"] { tab.press(key) }
-  expect tab.is_visible(question)
+  expect tab.is_visible(start_over_question)
   if each(true, false) { hold(birch, "escape", 2) } else { tab.click("Keep my board") }
   expect tab.screen() == screen and tab.stored(:local, "shelves") == saved
   expect tab.is_visible("Do it") and tab.is_enabled("Redo")
@@ -437,10 +434,10 @@ test "the question goes if another tab changes the board, and clears nothing" {
   (one, two) = (first_birch(), first_birch())
   one.tap("A3")
   one.tab.click("Start over")
-  expect one.tab.is_visible(question)
+  expect one.tab.is_visible(start_over_question)
   two.tap("A4")
-  expect not one.tab.is_visible(question)
-  expect [one, two].all(birch => is_marked(birch, "A3") and is_marked(birch, "A4"))
+  expect not one.tab.is_visible(start_over_question)
+  expect [one, two].all(birch => birch.is_marked("A3") and birch.is_marked("A4"))
 }
 
 test "it stays if another tab plays on another tree" {
@@ -449,7 +446,7 @@ test "it stays if another tab plays on another tree" {
   birch.tab.click("Start over")
   lesson.tap("A1")
   birch.tab.click("Clear the board")
-  expect has_work(birch) == [false, false] and is_marked(lesson, "A1")
+  expect has_work(birch) == [false, false] and lesson.is_marked("A1")
 }
 
 test "a yes doesn't clear another tab's move that this one hadn't heard of" {
@@ -458,7 +455,7 @@ test "a yes doesn't clear another tab's move that this one hadn't heard of" {
   newer = `{"boards":{"birch-1":{"reaches":[0,0,0,0,0,0,0,0,0,0,0,1],"marks":[[2,0],[3,0]]}}}`
   birch.tab.store(:local, "shelves", newer, is_heard: false)
   birch.tab.click("Clear the board")
-  expect has_work(birch) == [true, true] and is_marked(birch, "A4")
+  expect has_work(birch) == [true, true] and birch.is_marked("A4")
 }
 
 test "the question goes with the browser's Back, and neither tree is cleared" {
@@ -470,11 +467,11 @@ test "the question goes with the browser's Back, and neither tree is cleared" {
   sitting.wait_for_puzzle()
   sitting.tap("A3")
   tab.click("Start over")
-  expect tab.is_visible(question)
+  expect tab.is_visible(start_over_question)
   tab.back()
   sitting.wait_for_puzzle()
-  expect not tab.is_visible(question) and is_marked(sitting, "A3")
+  expect not tab.is_visible(start_over_question) and sitting.is_marked("A3")
   tab.forward()
   sitting.wait_for_puzzle()
-  expect not tab.is_visible(question) and is_marked(sitting, "A3")
+  expect not tab.is_visible(start_over_question) and sitting.is_marked("A3")
 }

@@ -1,6 +1,7 @@
 import test_tabs { css, open_tab, role, wait }
 import ./helpers { Sitting, bark, first_lesson, seam_lesson, sit_at }
 import ./pins { Pin }
+import ./play/saves
 import ./rules/shelf { Cell }
 import ./rules/sketch
 
@@ -24,13 +25,13 @@ test "an address names a tree, and a newcomer whose address names none gets the 
 // order.
 fn saved_answer(pin: Pin) -> Text {
   shelves = sketch.read(pin.answer.map(row => row[..])).shelves
-  reaches = pin.numbers.words().list().map(name => {
+  reaches = pin.numbers.words().list().flat_map(name => {
     root = Cell { row: name[2] - '1', column: name[1] - 'A' }
     shelf = shelves.first_where(it => it.root == root) else panic("{name} isn't a root")
-    "{shelf.left},{shelf.right}"
+    [Int(shelf.left), Int(shelf.right)]
   })
 
-  `{"boards":{"` + pin.id + `":{"reaches":[` + reaches.join(",") + `],"marks":[]}}}`
+  saves.text(boards: [saves.board(pin.id, reaches)])
 }
 
 // The page runs the setter as Wasm, and the rest as JavaScript, which no other pin's test does.
@@ -136,8 +137,8 @@ test "another tab's move leaves the bark rolled as it was, and the keys where th
 // Saves a board with its second shelf stretched by one, as another tab would, while this one isn't
 // listening.
 fn save_unheard(lesson: Sitting, id: Str) {
-  board = `{"reaches":[0,0,0,1,0,0,0,0,0,0],"marks":[]}`
-  lesson.tab.store(:local, "shelves", `{"boards":{"` + id + `":` + board + "}}", is_heard: false)
+  board = saves.board(id, [0, 0, 0, 1, 0, 0, 0, 0, 0, 0])
+  lesson.tab.store(:local, "shelves", saves.text(boards: [board]), is_heard: false)
 }
 
 test "a tab that has missed another's moves takes them up, and doesn't save over them" {

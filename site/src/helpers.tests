@@ -1,7 +1,7 @@
 // What the page tests share. They work out where things are on the canvas for themselves.
-import json
 import test_tabs { BrowserTab, TestColor, css, open_blank_tab, wait }
 import ./play/progress { Progress }
+import ./play/saves
 import ./rules/sketch
 
 pub const bark = css(".bark")
@@ -243,7 +243,7 @@ pub fn press_twice(tab: BrowserTab, pointer: Pointer, place: Place, gap: Duratio
 }
 
 pub fn saved_in(tab: BrowserTab) -> Progress {
-  json.try_decode<Progress>(tab.stored(:local, "shelves") else "\{}") else panic("it's unreadable")
+  saves.progress_in(tab.stored(:local, "shelves") else saves.text())
 }
 
 // The open tree's saved marks, such as "A1 C2". A claim in game.stet ties them to the screen.

@@ -2,6 +2,7 @@
 import random
 import test_tabs { BoundingBox, BrowserTab, css, wait }
 import ./helpers { Pointer, Screen, Sitting, bark, begun_tab, open_begun_list, sit_at }
+import ./play/saves
 
 with test_tabs
 
@@ -85,9 +86,9 @@ test "the largest tree fits any window that's large enough, however many trees a
   set_time_limit(300s)
   oak = sit_at("oak-9999", pointer: each_pointer())
   solved = ["birch", "beech", "pine", "oak"].flat_map(
-    wood => List.filled_by(100, i => "\"{wood}-{9999 - i}\"")
+    wood => List.filled_by(100, i => "{wood}-{9999 - i}")
   )
-  oak.tab.store(:local, "shelves", `{"solved":["hazel-1",` + solved.join(",") + "]}")
+  oak.tab.store(:local, "shelves", saves.text(solved: ["hazel-1"] + solved))
   expect oak.tab.is_visible("Solved")
   _ = bark_on_each_screen(oak)
 }
@@ -143,8 +144,12 @@ fn expect_book_fit(tab: BrowserTab, screen: Screen) {
 test "every part of the book can be reached in any window, with no sideways scrolling" {
   set_time_limit(300s)
   tab = sit_at("birch-9990", pointer: each_pointer()).tab
-  records = `"records":{"hazel-4":{"hints":12},"birch-9998":{},"birch-9999":{"hints":188}}`
-  tab.store(:local, "shelves", `{"solved":["birch-9998","birch-9999"],` + records + "}")
+  records = [
+    saves.record("hazel-4", hints: 12),
+    saves.record("birch-9998"),
+    saves.record("birch-9999", hints: 188),
+  ]
+  tab.store(:local, "shelves", saves.text(solved: ["birch-9998", "birch-9999"], records: records))
   for button in ["Field book", "Open"] { tab.click(button) }
   expect tab.is_visible("Birch has trees 1 to 9999.")
   for screen in screens() { expect_book_fit(tab, screen) }
@@ -198,9 +203,9 @@ test "in any window, the answers are well to one side of every Forget button" {
 
   // The long list has a scroll bar, and the long question has the most lines.
   (birches, title) = each((1, "Birch no. 1"), (40, "Lesson 4: Around the back"))
-  boards = List.filled_by(birches, i => `"birch-` + "{i + 1}" + `":{"reaches":[0,1]}`)
-  records = `"records":{"birch-1":{},"hazel-4":{"hints":1}}`
-  tab.store(:local, "shelves", `{"boards":{` + boards.join(",") + "}," + records + "}")
+  boards = List.filled_by(birches, i => saves.board("birch-{i + 1}", [0, 1]))
+  records = [saves.record("birch-1"), saves.record("hazel-4", hints: 1)]
+  tab.store(:local, "shelves", saves.text(boards: boards, records: records))
   open_begun_list(tab)
   tab.click("Forget {title}")
   wait(500ms)

@@ -4,6 +4,7 @@ import ./helpers {
   Place, Pointer, Screen, begun_tab, first_birch, hold, laptop, middle_of, open_begun_list,
   press_at, press_twice, sit_at,
 }
+import ./play/saves
 
 with test_tabs
 
@@ -101,11 +102,9 @@ fn prepare(tab: BrowserTab, stop: Str) {
 }
 
 fn begin_birches(tab: BrowserTab, count: Int) {
-  boards = List.filled_by(
-    count,
-    i => `"birch-` + "{i + 1}" + `":{"reaches":[0,0,0,0,0,0,0,0,0,0,0,0],"marks":[[2,0]]}`,
-  )
-  tab.store(:local, "shelves", `{"boards":{` + boards.join(",") + "}}")
+  reaches = List.filled(12, 0)
+  boards = List.filled_by(count, i => saves.board("birch-{i + 1}", reaches, marks: [(2, 0)]))
+  tab.store(:local, "shelves", saves.text(boards: boards))
 }
 
 test "whatever opens or closes a dialog, a second press there changes nothing, even if it slides" {

@@ -4,6 +4,7 @@ import test_tabs { BrowserTab }
 import ./helpers {
   first_birch, laptop, names_in_book, open_begun_list, saved_in, sit_at, totals_lesson,
 }
+import ./play/saves
 
 with test_tabs
 
@@ -68,7 +69,7 @@ test "a tab that didn't hear of the other's save, or of an emptied storage, save
   set_time_limit(120s)
   birch = first_birch()
   take_unsaved_hint(birch.tab)
-  other = each(some(`{"solved":["birch-2"]}`), some("nonsense"), none)
+  other = each(some(saves.text(solved: ["birch-2"])), some(Text("nonsense")), none)
   birch.tab.store(:local, "shelves", other, is_heard: false)
   birch.tap("A3")
   saved = saved_in(birch.tab)

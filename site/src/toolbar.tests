@@ -2,6 +2,7 @@ import test_tabs { TestColor, css, role, wait }
 import ./helpers {
   Sitting, bark, first_birch, first_lesson, hold, laptop, seam_lesson, sit_at, totals_lesson,
 }
+import ./play/saves
 
 with test_tabs
 
@@ -452,8 +453,8 @@ test "it stays if another tab plays on another tree" {
 test "a yes doesn't clear another tab's move that this one hadn't heard of" {
   birch = begun_birch()
   birch.tab.click("Start over")
-  newer = `{"boards":{"birch-1":{"reaches":[0,0,0,0,0,0,0,0,0,0,0,1],"marks":[[2,0],[3,0]]}}}`
-  birch.tab.store(:local, "shelves", newer, is_heard: false)
+  newer = saves.board("birch-1", [0, 0, 0, 0, 0, 0, 0, 0, 0, 0, 0, 1], marks: [(2, 0), (3, 0)])
+  birch.tab.store(:local, "shelves", saves.text(boards: [newer]), is_heard: false)
   birch.tab.click("Clear the board")
   expect has_work(birch) == [true, true] and birch.is_marked("A4")
 }

@@ -4,6 +4,7 @@ import ../forest { puzzle_on }
 import ../rules/board { Board }
 import ../rules/shelf { Cell }
 import ./progress { SavedBoard, merged_progress }
+import ./saves
 
 test "a wood's pages hold each of its trees once, in order, and turn from one to the next" {
   wood = Wood.all[each(0..Wood.all.size)]
@@ -55,16 +56,16 @@ fn expected_entry(tree: Tree, past: Past, steps: [Step]) -> Entry {
   Entry { tree, state, hints: if past == :nothing { hints } else { none } }
 }
 
-fn read_progress(text: Str) -> Progress { json.try_decode<Progress>(text) else panic("{text}") }
-
 const trees = [Tree { wood: :hazel, number: 1 }, Tree { wood: :hazel, number: 3 }]
 
 // The first of the trees has this past.
 fn progress_with(past: Past) -> Progress {
   :saved(layout) = past else return Progress()
-  board = json.encode(SavedBoard.of(board_of(layout, trees[0])))
-  solved = if layout == :won { `"hazel-1"` } else { "" }
-  read_progress(`{"boards":{"hazel-1":` + board + `},"solved":[` + solved + "]}")
+  SavedBoard { reaches, marks } = SavedBoard.of(board_of(layout, trees[0]))
+  solved: List<Text> = if layout == :won { ["hazel-1"] } else { [] }
+  saves.progress_in(
+    saves.text(boards: [saves.board("hazel-1", reaches, marks: marks)], solved: solved)
+  )
 }
 
 fn take_step(edit progress: Progress, tree: Tree, step: Step) {
@@ -76,7 +77,7 @@ fn take_step(edit progress: Progress, tree: Tree, step: Step) {
     }
     :hint => progress.count_hint(tree, before)
     :forget => progress.forget(progress.question_about(tree))
-    :reload => progress = read_progress(json.encode(progress))
+    :reload => progress = saves.progress_in(json.encode(progress))
   }
 }
 
@@ -173,9 +174,8 @@ test "the begun trees go by their woods' order and then by number, and nonsense 
     "oak-9999", "beech-1", "birch-10", "birch-010", "elm-3", "pine-5", "birch-9", "hazel-4",
     "oak-2",
   ]
-  boards = ids.map(id => `"` + id + `":{"reaches":[0,1]}`).join(",")
-  progress =
-    read_progress(`{"solved":["oak-2"],"boards":{"pine-1":{"reaches":[0,0]},` + boards + "}}")
+  boards = [saves.board("pine-1", [0, 0])] + ids.map(id => saves.board(id, [0, 1]))
+  progress = saves.progress_in(saves.text(boards: boards, solved: ["oak-2"]))
   expect begun(progress).map(entry => entry.tree.id())
     == ["hazel-4", "birch-9", "birch-10", "beech-1", "pine-5", "oak-9999"]
 }

@@ -1,4 +1,4 @@
-import json
+import ./saves
 
 fn date_of(text: Str) -> Date { Date.parse(text) else panic("{text}") }
 
@@ -22,11 +22,10 @@ test "each day's number is one more than the last one's" (day: DayNumber) {
 
 // Each win is a tree's id and its date, which is empty if it's from before records were kept.
 fn progress_with(wins: [(Text, Text)]) -> Progress {
-  solved = json.encode(wins.map(win => win.0))
   records = wins
     .filter(((_, date)) => not date.is_empty())
-    .map(((id, date)) => `"` + id + `":{"won_on":"` + date + `"}`)
-  json.decode<Progress>(`{"solved":` + solved + `,"records":{` + records.join(",") + "}}")
+    .map(((id, date)) => saves.record(id, won_on: date))
+  saves.progress_in(saves.text(solved: wins.map(win => win.0), records: records))
 }
 
 type Win = never_won | early | on_the_day | late | undated

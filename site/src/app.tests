@@ -150,7 +150,7 @@ test "a tab that has missed another's moves takes them up, and doesn't save over
   expect lesson.drawn() == [".#.##.", ".#....", "..#.#."]
 }
 
-test "if the moves that it missed were on another tree, its own move stands" {
+test "a tab's move stands if the moves that it missed were on another tree" {
   lesson = seam_lesson()
   save_unheard(lesson, "hazel-3")
   lesson.tap("A1")
@@ -179,7 +179,7 @@ test "moves that can't be saved still add up, and are saved once there's room" {
   expect lesson.drawn() == ["x#x##.", ".#....", "..#.#."]
 }
 
-test "the rules open in a dialog, where the game's keys do nothing" {
+test "How to play opens in a dialog, where the game's keys do nothing" {
   lesson = first_lesson()
   lesson.tab.click("How to play")
   expect lesson.tab.has_text(role(:dialog), "Shelves in a row never touch")
@@ -188,14 +188,14 @@ test "the rules open in a dialog, where the game's keys do nothing" {
   expect not lesson.tab.is_visible(role(:dialog)) and lesson.tab.is_visible("Hint")
 }
 
-test "the rules list the keys in a narrow window too, as on a laptop that's zoomed in" {
+test "How to play lists the keys in a narrow window too, as on a laptop that's zoomed in" {
   tab = first_lesson().tab
   tab.resize(640, 400)
   tab.click("How to play")
   expect tab.has_text(role(:dialog), "the arrow keys move") and tab.has_text(role(:dialog), "Redo")
 }
 
-test "they say all the same things in a window of any size" {
+test "How to play says all the same things in a window of any size" {
   set_time_limit(120s)
   tab = first_lesson().tab
   tab.click("How to play")

@@ -51,7 +51,7 @@ test "a press on a row's number neither marks the bark nor takes hold of a shelf
   expect lesson.drawn() == ["...#..", "..#..#", ".#..#."]
 }
 
-test "but a drag that began on the bark carries on over it" {
+test "a drag that began on the bark carries on over the rows' numbers" {
   lesson = seam_lesson()
   lesson.point_at("B2")
   lesson.tab.pointer_down()
@@ -186,7 +186,7 @@ test "a shelf that's pulled against its neighbor stops, and the page says why" {
 
 const no_room = "There's no more room. Shelves in a row never touch, and none can ring the trunk."
 
-test "so does a shelf that's stretched by the keys, until the cursor moves" {
+test "the keys stop a shelf at its neighbor, and the page says why until the cursor moves" {
   birch = first_birch()
   birch.press("right right right shift+right shift+right")
   expect birch.message() == no_room
@@ -212,7 +212,7 @@ test "a refused stretch puts a hint away, and leaves what's saved and the steps 
   expect birch.message() == "The 3 at C1 spans C to D, and shelters 2 shelves."
 }
 
-test "its reason goes when another tab changes the board" {
+test "the reason for a refused stretch goes when another tab changes the board" {
   set_time_limit(120s)
   (one, two) = (first_birch(), first_birch())
   one.press("right right right shift+right shift+right")

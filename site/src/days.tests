@@ -75,7 +75,7 @@ fn run_after(day: Int, wins: [Str], hour: Int = 22) -> Text {
   run
 }
 
-test "a run lasts until a day is missed, and a tree that's won early counts on its day" {
+test "a run of days lasts until a day is missed, and a tree that's won early counts on its day" {
   set_time_limit(300s)
   expect run_after(11, ["birch-5010"]) == "1 day in a row"
   expect run_after(12, ["birch-5011"]) == "2 days in a row"

@@ -168,7 +168,7 @@ fn first_row(oak: Sitting) -> List<TestColor> {
   List.filled_by(12, column => oak.color("A1", across: 0.5 + F64(column), down: 0.76))
 }
 
-test "the box opens a tree of the wood that's shown, and refuses anything else" {
+test "the book's number box opens a tree of the wood that's shown, and refuses anything else" {
   set_time_limit(120s)
   oak = sit_at("oak-120")
   tab = oak.tab
@@ -191,7 +191,7 @@ test "the box opens a tree of the wood that's shown, and refuses anything else" 
   expect tab.texts(css("h2")) == ["Oak no. 120"] and tab.address() == "/?tree=oak-120"
 }
 
-test "the lessons' box refuses in words of its own" {
+test "the lessons' number box refuses in words of its own" {
   tab = open_tab("/")
   tab.click("Field book")
   for (title, typed, refusal) in [

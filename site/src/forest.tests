@@ -47,7 +47,7 @@ fn checksum(wood: Wood, count: Int) -> u32 {
 }
 
 // A small change to the setter may leave most trees alone, so one of each wood isn't enough.
-test "so are many more trees" {
+test "many more trees of each wood have the checksums that they have always had" {
   set_time_limit(120s)
   (wood, count, sum) = each(
     (Wood.birch, 100, 69499226),

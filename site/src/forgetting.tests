@@ -77,7 +77,7 @@ test "by keys, Keep it and Escape change nothing, and the focus always has somew
   expect tab.texts(counts) == ["0 trees"]
 }
 
-test "the open tree stays open with nothing to undo or redo, and can still be won unaided" {
+test "forgetting the open tree leaves nothing to undo or redo, and it can still be won unaided" {
   set_time_limit(120s)
   birch = first_birch()
   tab = birch.tab
@@ -97,7 +97,7 @@ test "the open tree stays open with nothing to undo or redo, and can still be wo
   expect tab.is_visible("Birch no. 1, unaided")
 }
 
-test "the question goes if another tab changes the board, and a yes clears that tab's too" {
+test "the Forget question goes if another tab changes the board, and a yes clears that tab's too" {
   set_time_limit(120s)
   (one, two) = (first_birch(), first_birch())
   two.tap("A3")
@@ -115,7 +115,7 @@ test "the question goes if another tab changes the board, and a yes clears that 
   expect is_fresh(two.tab) and not two.is_marked("A3")
 }
 
-test "it stays if another tab plays on another tree" {
+test "the Forget question stays if another tab plays on another tree" {
   set_time_limit(120s)
   (one, two) = (first_birch(), sit_at("birch-2"))
   one.tap("A3")
@@ -145,7 +145,7 @@ test "a hinted tree is new once it's forgotten, but can't be won unaided" {
   expect birch.badge() == "Solved"
 }
 
-test "a board that was already bare loses its hint and its Redo too, in every tab" {
+test "forgetting a board that's already bare takes its hint and its Redo too, in every tab" {
   set_time_limit(120s)
   (one, two) = (first_birch(), first_birch())
   (tab, other) = each((one.tab, two.tab), (two.tab, one.tab))
@@ -191,7 +191,7 @@ test "a tree from before the book can be forgotten before its puzzle is set, and
   expect birch.badge() == "Solved"
 }
 
-test "a yes doesn't forget another tab's move that this one hadn't heard of" {
+test "Forget it doesn't forget another tab's move that this one hadn't heard of" {
   set_time_limit(120s)
   birch = first_birch()
   for cell in ["A3", "A4"] { birch.tap(cell) }
@@ -206,7 +206,7 @@ test "a yes doesn't forget another tab's move that this one hadn't heard of" {
   expect birch.is_marked("A3") and birch.is_marked("A4")
 }
 
-test "if another tab wins or forgets the tree, the question goes and the focus stays in the book" {
+test "if another tab wins or forgets its tree, the Forget question leaves the focus in the book" {
   set_time_limit(120s)
   (lesson, tab) = (sit_at("hazel-1"), first_birch().tab)
   lesson.tab.click("Hint")
@@ -222,7 +222,7 @@ test "if another tab wins or forgets the tree, the question goes and the focus s
   expect not tab.is_visible(forget_question) and tab.is_focused(begun_tab)
 }
 
-test "neither a double click nor a press outside the question answers it" {
+test "neither a double click nor a press outside the Forget question answers it" {
   set_time_limit(120s)
   birch = first_birch()
   tab = birch.tab
@@ -270,7 +270,7 @@ test "a slow double tap on any part of a Forget button forgets nothing" {
   expect names_in_book(tab, ".begun") == ["Birch no. 2, begun", "Birch no. 3, begun"]
 }
 
-test "the rules mention forgetting" {
+test "How to play mentions forgetting" {
   tab = first_birch().tab
   tab.click("How to play")
   expect tab.has_text(role(:dialog), "press Forget beside it in the field book's Begun list")

@@ -12,7 +12,7 @@ test "a hint that's only looked at costs the unaided win, even after a reload" {
   expect lesson.badge() == "Solved"
 }
 
-test "so does another tab's hint, even one that this tab hadn't heard of" {
+test "another tab's hint costs the unaided win, even if this tab hadn't heard of it" {
   set_time_limit(120s)
   (one, two) = (first_lesson(), first_lesson())
   before = one.tab.stored(:local, "shelves")
@@ -25,7 +25,7 @@ test "so does another tab's hint, even one that this tab hadn't heard of" {
   expect two.badge() == "Solved"
 }
 
-test "so does a hint that couldn't be saved at the time" {
+test "a hint that couldn't be saved at the time still costs the unaided win" {
   lesson = first_lesson()
   lesson.tab.set_storage_full(true)
   lesson.tab.click("Hint")
@@ -48,7 +48,7 @@ test "a hint that's asked for on an out-of-date board is neither shown nor count
   expect birch.badge() == "Unaided"
 }
 
-test "the rules explain how hints are counted" {
+test "How to play explains how hints are counted" {
   tab = first_lesson().tab
   tab.click("How to play")
   expect tab.has_text(role(:dialog), "each hint that you're shown counts one")
@@ -75,7 +75,7 @@ test "a bad address opens the last tree and says so, and one that names none say
   expect birch.message().starts_with("Drag a shelf")
 }
 
-test "it says so until the player uses the bark or a tool, or changes tree" {
+test "a bad address is spoken of until the player uses the bark or a tool, or changes tree" {
   set_time_limit(180s)
   birch = first_birch()
   tab = birch.tab

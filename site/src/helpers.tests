@@ -167,6 +167,7 @@ pub fn Sitting.press(self, keys: Str) {
   for key in keys.words() { @tab.press_in(bark, key) }
 }
 
+// Holds a key down until it has repeated this many times.
 pub fn hold(sitting: Sitting, key: Str, repeats: Int) {
   sitting.tab.key_down(key)
   for _ in 0..repeats { sitting.tab.key_repeat(key) }

@@ -185,7 +185,7 @@ test "a hint's words say just what the hint does, in any mess" (
   expect_words_to_read_back(scribbled(puzzle, scribbles), puzzle)
 }
 
-test "and all the way through many birches" {
+test "a hint's words say just what the hint does, all the way through many birches" {
   puzzle = puzzle_on(Tree { wood: :birch, number: each(1..=30) })
   expect_words_to_read_back(Board(puzzle.clues.buds), puzzle)
 }

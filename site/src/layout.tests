@@ -93,7 +93,7 @@ test "the largest tree fits any window that's large enough, however many trees a
   _ = bark_on_each_screen(oak)
 }
 
-test "so does the longest kind of hint, which doesn't move the bark" {
+test "the longest kind of hint fits any window that's large enough, and doesn't move the bark" {
   set_time_limit(300s)
   birch = sit_at("birch-6", pointer: each_pointer())
   began = bark_on_each_screen(birch)
@@ -103,7 +103,7 @@ test "so does the longest kind of hint, which doesn't move the bark" {
   expect bark_on_each_screen(birch) == began
 }
 
-test "so do the lessons with the longest advice and the longest title, before and after a win" {
+test "the lessons with the longest advice and the longest title fit, before and after a win" {
   set_time_limit(300s)
   lesson = sit_at(each("hazel-2", "hazel-4"), pointer: each_pointer())
   began = bark_on_each_screen(lesson)
@@ -197,7 +197,7 @@ test "the Forget buttons and their question fit, and are large enough for a fing
 
 // The list only scrolls up and down, so what's clear of a button sideways is clear wherever it's
 // scrolled. The margin is for a finger, whose tap a browser moves to a button that's close by.
-test "in any window, the answers are well to one side of every Forget button" {
+test "in any window, Keep it and Forget it are well to one side of every Forget button" {
   set_time_limit(300s)
   tab = sit_at("birch-1", pointer: each_pointer()).tab
 

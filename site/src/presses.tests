@@ -133,7 +133,7 @@ test "whatever opens or closes a dialog, a second press there changes nothing, e
   }
 }
 
-test "a press that's further away or later counts, and so does a key" {
+test "after a dialog closes, a press that's further away or later counts, and so does a key" {
   set_time_limit(120s)
   birch = sit_at("birch-1", screen: laptop)
   tab = birch.tab

@@ -17,7 +17,7 @@ fn take_unsaved_hint(tab: BrowserTab) {
   expect tab.is_visible(notice)
 }
 
-test "once there's room, the next move is saved with the hint, and with another tab's mark" {
+test "once there's room, the next move is saved with an unsaved hint, and with another tab's mark" {
   set_time_limit(120s)
   birch = first_birch()
   tab = birch.tab
@@ -35,7 +35,7 @@ test "once there's room, the next move is saved with the hint, and with another 
   expect birch.marks() == "A3"
 }
 
-test "if another tab has changed the same board, that one wins, and the hint still counts" {
+test "if another tab has changed the same board, that one wins, and an unsaved hint still counts" {
   set_time_limit(120s)
   birch = first_birch()
   tab = birch.tab
@@ -65,7 +65,7 @@ test "another tab's first hint on a tree doesn't take away the moves that couldn
   expect two.marks() == ""
 }
 
-test "a tab that didn't hear of the other's save, or of an emptied storage, saves again too" {
+test "a tab saves again after a failure, though it missed another's save or an emptied storage" {
   set_time_limit(120s)
   birch = first_birch()
   take_unsaved_hint(birch.tab)
@@ -157,8 +157,8 @@ data Layout { marks: Size = 0, is_grown: Bool = false }
 // What's saved of a tree, or what a tab has done there and not yet saved.
 data Work { layout: Layout? = none, hints: Int = 0, is_won: Bool = false }
 
-// The ticket's words: a tab's save adds all that it has done, and a board that it has changed wins
-// over the other tab's. A won tree's record stands.
+// A plain model of a save. It adds all that the tab has done, and a board that it has changed wins
+// over the other tab's unsaved one. A won tree's record stands.
 fn save_work(edit saved: Work, edit own: Work, edit others: Work) {
   if own.layout is not none and own.layout != saved.layout {
     saved.layout = own.layout

@@ -46,7 +46,7 @@ test "Undo or Escape in the middle of a drag drops the drag" {
   expect lesson.drawn() == [".#...#", if key == "escape" { "x#.#.#" } else { ".#.#.#" }]
 }
 
-test "so does rolling the bark, which would otherwise pull the shelf a column further" {
+test "rolling the bark drops a drag, which would otherwise pull the shelf a column further" {
   lesson = first_lesson()
   lesson.point_at("B1")
   lesson.tab.pointer_down()
@@ -128,7 +128,6 @@ test "a hint gives its reason and shows where it looks, and only then can make i
   expect lesson.is_solved() and lesson.tab.is_disabled("Hint")
 }
 
-// Holds a key down for long enough that it repeats.
 test "holding H down is one press, which shows one hint and gives no more away" {
   lesson = totals_lesson()
   hold(lesson, "h", 9)
@@ -197,7 +196,7 @@ test "a hint goes away when the board changes, by a move or by Undo" {
   expect not lesson.tab.is_visible("Do it")
 }
 
-test "it goes by Redo, by starting over, by the keys, and by a move in another tab" {
+test "a hint goes by Redo, by starting over, by the keys, and by a move in another tab" {
   set_time_limit(120s)
   lesson = seam_lesson()
   for cell in ["A1", "C1"] { lesson.tap(cell) }
@@ -215,7 +214,7 @@ test "it goes by Redo, by starting over, by the keys, and by a move in another t
   expect lesson.tab.is_visible("Hint") and lesson.tab.count(css(".message .hint")) == 0
 }
 
-test "it goes as soon as a drag moves a shelf, since it may no longer be true" {
+test "a hint goes as soon as a drag moves a shelf, since it may no longer be true" {
   lesson = first_lesson()
   lesson.drag("F1", -1)
   lesson.tab.press("h")
@@ -314,7 +313,7 @@ test "the keys still work once the button that had the focus has gone with its h
   expect birch.message() == birch_hint
 }
 
-test "in a dialog, Escape only closes the dialog, even if it's held" {
+test "Escape closes How to play and leaves a hint in sight, even if it's held" {
   birch = first_birch()
   birch.press("right h right")
   birch.tab.click("How to play")
@@ -408,7 +407,7 @@ test "Start over asks first, and clears the board only when it's told to, as one
   expect has_work(birch) == [true, true] and tab.is_disabled("Undo")
 }
 
-test "while it asks, the game's keys do nothing, and keeping the board changes nothing" {
+test "while Start over asks, the game's keys do nothing, and keeping the board changes nothing" {
   set_time_limit(120s)
   birch = begun_birch()
   tab = birch.tab
@@ -430,7 +429,7 @@ test "while it asks, the game's keys do nothing, and keeping the board changes n
   expect tab.is_visible("Do it") and tab.is_enabled("Redo")
 }
 
-test "the question goes if another tab changes the board, and clears nothing" {
+test "the question of starting over goes if another tab changes the board, and clears nothing" {
   set_time_limit(120s)
   (one, two) = (first_birch(), first_birch())
   one.tap("A3")
@@ -441,7 +440,7 @@ test "the question goes if another tab changes the board, and clears nothing" {
   expect [one, two].all(birch => birch.is_marked("A3") and birch.is_marked("A4"))
 }
 
-test "it stays if another tab plays on another tree" {
+test "the question of starting over stays if another tab plays on another tree" {
   set_time_limit(120s)
   (birch, lesson) = (begun_birch(), seam_lesson())
   birch.tab.click("Start over")
@@ -450,7 +449,7 @@ test "it stays if another tab plays on another tree" {
   expect has_work(birch) == [false, false] and lesson.is_marked("A1")
 }
 
-test "a yes doesn't clear another tab's move that this one hadn't heard of" {
+test "a yes to Start over doesn't clear another tab's move that this one hadn't heard of" {
   birch = begun_birch()
   birch.tab.click("Start over")
   newer = saves.board("birch-1", [0, 0, 0, 0, 0, 0, 0, 0, 0, 0, 0, 1], marks: [(2, 0), (3, 0)])
@@ -459,7 +458,7 @@ test "a yes doesn't clear another tab's move that this one hadn't heard of" {
   expect has_work(birch) == [true, true] and birch.is_marked("A4")
 }
 
-test "the question goes with the browser's Back, and neither tree is cleared" {
+test "the question of starting over goes with the browser's Back, and neither tree is cleared" {
   set_time_limit(120s)
   sitting = seam_lesson()
   tab = sitting.tab

@@ -37,7 +37,7 @@ fn bark_colors(lesson: Sitting) -> List<Int> {
   List.filled_by(12, i => lesson.tab.color_at(trunk, 130.0 + 14.0 * F64(i), 60.0).r)
 }
 
-test "it turns by itself, but for someone who wants less motion it only turns when it's dragged" {
+test "the trunk turns by itself, but for someone who wants less motion only when it's dragged" {
   lesson = first_lesson()
   first = bark_colors(lesson)
   wait(2s)
@@ -65,7 +65,7 @@ fn still_lesson() -> Sitting {
   lesson
 }
 
-test "the arrow keys turn it too, by a column at a time" {
+test "the arrow keys turn the trunk by a column at a time" {
   set_time_limit(120s)
   lesson = still_lesson()
 
@@ -84,7 +84,7 @@ test "the arrow keys turn it too, by a column at a time" {
   expect seen == [bare, [false, true], bare, both, bare, both]
 }
 
-test "a shelf that's stretched by the keys comes round too" {
+test "a shelf that's stretched by the keys comes round on the trunk" {
   lesson = still_lesson()
   expect rows_facing_us(lesson) == [true, true]
 
@@ -144,7 +144,7 @@ test "a shelf that the keys take across the seam comes round to its middle, and 
   expect turned != column_b and bark_colors(birch) == turned
 }
 
-test "after a stretch by the keys, it goes back to turning by itself" {
+test "after a stretch by the keys, the trunk goes back to turning by itself" {
   lesson = first_lesson()
   lesson.press("right left shift+left")
   wait(4s)
@@ -165,7 +165,7 @@ test "the stretch that wins twirls the trunk, or with less motion brings its she
   expect (rows_facing_us(lesson) == [true, false]) == is_still
 }
 
-test "it's let go if the browser takes the pointer away without a word" {
+test "the trunk is let go if the browser takes the pointer away without a word" {
   lesson = still_lesson()
   stopped = bark_colors(lesson)
   lesson.tab.point_at(trunk, 200.0, 300.0)

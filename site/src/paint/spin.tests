@@ -10,7 +10,7 @@ test "the trunk turns by itself, unless it's to be still" {
   expect 0.45 < spin.facing < 0.55
 }
 
-test "it takes the short way over the seam, lingers, and then goes on" {
+test "the trunk takes the short way over the seam, lingers, and then goes on" {
   var spin = Spin()
   spin.face(0.9)
   spin.advance(0.02)

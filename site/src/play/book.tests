@@ -31,7 +31,7 @@ fn board_of(layout: Layout, tree: Tree) -> Board {
   board
 }
 
-// The ticket's words, over all that has happened to a tree.
+// A plain model of README.md's rules for the book, over all that has happened to a tree.
 fn expected_entry(tree: Tree, past: Past, steps: [Step]) -> Entry {
   var layout = if past is :saved(saved) { saved } else { Layout.bare }
   var is_won = layout == :won, hinted = List<Layout>(), forgotten_hints = 0

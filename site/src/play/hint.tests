@@ -22,12 +22,17 @@ test "hints lead out of any mess, in every lesson and wood" (
   _ = hints_to_finish(scribbled(puzzle, scribbles), puzzle)
 }
 
-test "and on a birch whose hints begin with a full column" (scribbles: List<Scribble>) {
+test "hints lead out of any mess on a birch whose hints begin with a full column" (
+  scribbles: List<Scribble>,
+) {
   puzzle = puzzle_from(["o..===", "o.=o.=", "..o.o=", ".o==.."])
   _ = hints_to_finish(scribbled(puzzle, scribbles), puzzle)
 }
 
-test "and in puzzles that no recipe would set" (sprouts: List<Sprout>, scribbles: List<Scribble>) {
+test "hints lead out of any mess in puzzles that no recipe would set" (
+  sprouts: List<Sprout>,
+  scribbles: List<Scribble>,
+) {
   answer = trunk_from(sprouts)
   if not answer.shelves.is_empty() and Puzzle.of(answer, sliding_columns(answer)) is some(puzzle) {
     _ = hints_to_finish(scribbled(puzzle, scribbles), puzzle)

@@ -13,7 +13,7 @@ test "a saved board that breaks the rules is cut down to fit" {
   expect sketch_of(board.trunk) == ["o=.o.."] and board.marks == [Cell { row: 0, column: 2 }]
 }
 
-test "one that's for another number of shelves is dropped" {
+test "a saved board that's for another number of shelves is dropped" {
   buds = sketch.read(["o..o.."])
   expect SavedBoard { reaches: [1, 1], marks: [(0, 2)] }.restored(buds) == Board(buds)
 }

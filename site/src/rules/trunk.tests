@@ -53,7 +53,7 @@ test "the counts match drips that fall down a grid" (sprouts: List<Sprout>) {
   expect_drips_to_agree(trunk_from(sprouts))
 }
 
-test "they do on a crowded trunk of any size, with shelves of any width" (
+test "the counts match drips on a crowded trunk of any size, with shelves of any width" (
   height: Height,
   girth: Girth,
   seed: u32,

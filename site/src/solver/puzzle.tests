@@ -27,11 +27,11 @@ test "clues that settle every end make a puzzle" {
   expect found == sketch.read(answer)
 }
 
-test "clues that leave an end free to slide don't" {
+test "clues that leave an end free to slide make no puzzle" {
   expect solve(Clues.of(sketch.read(["o=...", ".o..."]), [0, 1])) is none
 }
 
-test "nor do clues that have no solution" {
+test "clues that have no solution make no puzzle" {
   clues = Clues.of(sketch.read(["o.o."]), [])
   expect solve(clues) is not none
   expect solve(Clues { ..clues, numbers: [1, 0] }) is none

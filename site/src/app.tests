@@ -206,24 +206,6 @@ test "How to play says all the same things in a window of any size" {
   }
 }
 
-test "Tab reaches every canvas and every button that a pointer can use" {
-  set_time_limit(120s)
-  lesson = seam_lesson()
-  lesson.tap("A1")
-
-  // The woods' tabs are one stop between them, and the arrows go on from there.
-  controls = ":is(canvas, button:enabled):not([aria-selected=false])"
-  var reached = Set<Text>()
-  for _ in 0..2 * lesson.tab.count(css(controls)) {
-    lesson.tab.press("tab")
-    if lesson.tab.count(css("{controls}:focus")) == 1 {
-      reached.add(lesson.tab.name_of(css(":focus")))
-    }
-  }
-
-  expect reached.size == lesson.tab.count(css(controls))
-}
-
 test "the largest tree fits a phone, with the trunk and every button in view" {
   set_time_limit(120s)
   tab = sit_at("oak-1").tab

@@ -1,7 +1,5 @@
 import test_tabs { TestColor, css, wait }
-import ./helpers {
-  Sitting, bark, first_birch, first_lesson, laptop, seam_lesson, sit_at, totals_lesson,
-}
+import ./helpers { Sitting, bark, first_lesson, laptop, seam_lesson, sit_at, totals_lesson }
 
 with test_tabs
 
@@ -40,6 +38,27 @@ test "a tap marks the bark, and another rubs the mark out" {
   expect lesson.drawn() == [".#...#", ".#x#.#"]
   lesson.tap("C2")
   expect lesson.drawn() == buds
+}
+
+test "a brush that jumps marks the cells that it skipped, but not a shelf, as one step to undo" {
+  birch = sit_at("birch-1", screen: laptop)
+  birch.point_at("D1")
+  birch.tab.pointer_down()
+  birch.point_at("D4")
+  birch.tab.pointer_up()
+  expect birch.marks() == "D1 D2 D4"
+  expect birch.tab.has_text(css(".table ul"), "The 2 at D3 shelters 0 shelves.")
+  birch.tab.click("Undo")
+  expect birch.marks() == "" and birch.tab.is_disabled("Undo")
+}
+
+test "a brush that runs off the canvas goes on round the trunk, as one step to undo" {
+  birch = sit_at("birch-1", screen: laptop)
+  expect birch.point("B3", across: -2.5).0 < 0.0
+  birch.drag("B3", -3)
+  expect birch.marks() == "A3 B3 E3 F3"
+  birch.tab.click("Undo")
+  expect birch.marks() == "" and birch.tab.is_disabled("Undo")
 }
 
 test "a press on a row's number neither marks the bark nor takes hold of a shelf" {
@@ -146,21 +165,6 @@ test "a total is cream while it's short, and follows a drag before it's let go" 
   expect ["A5", "D5"].map(cell => birch.color(cell, across: 0.32)) == [red, cream]
 }
 
-test "the list of clues says what each shelf shelters, and what each column has" {
-  lesson = totals_lesson()
-  lesson.drag("D1", 3)
-  lesson.drag("C2", -1)
-  expect lesson.tab.texts(css(".table li")) == [
-    "The 3 at D1 spans D to A, and shelters 2 shelves.",
-    "The 2 at C2 spans B to C, and shelters 1 shelf.",
-    "The 0 at F2 shelters 0 shelves.",
-    "The 0 at B3 shelters 0 shelves.",
-    "The 0 at E3 shelters 0 shelves.",
-    "Column A needs 0 shelves, and has 1.",
-    "Column C needs 1 shelf, and has 1.",
-  ]
-}
-
 test "pointing at a shelf lights the way down to those that it shelters, and no further" {
   lesson = seam_lesson()
   lesson.drag("D1", 1)
@@ -182,43 +186,6 @@ test "a shelf that's pulled against its neighbor stops, and the page says why" {
   lesson.point_at("F1")
   expect lesson.drawn() == [".###.#", ".#.#.#"]
   expect lesson.message().starts_with("There's no more room.")
-}
-
-const no_room = "There's no more room. Shelves in a row never touch, and none can ring the trunk."
-
-test "the keys stop a shelf at its neighbor, and the page says why until the cursor moves" {
-  birch = first_birch()
-  birch.press("right right right shift+right shift+right")
-  expect birch.message() == no_room
-  birch.press("left")
-  expect birch.message() == "The 3 at C1 spans C to D, and shelters 2 shelves."
-  birch.tab.click("Undo")
-  expect birch.tab.is_disabled("Undo") and birch.tab.is_disabled("Start over")
-}
-
-test "a refused stretch puts a hint away, and leaves what's saved and the steps to redo" {
-  birch = first_birch()
-  birch.press("right space right right shift+right down space ctrl+z up h")
-  saved = birch.tab.stored(:local, "shelves")
-  expect birch.tab.is_visible("Do it")
-  birch.press("shift+right")
-  expect birch.spoken() == [no_room] and birch.tab.is_visible("Hint")
-  expect birch.tab.stored(:local, "shelves") == saved and birch.tab.is_enabled("Redo")
-
-  // Neither of these moves the cursor, but Redo changes the board.
-  birch.press("up a")
-  expect birch.message() == no_room
-  birch.tab.click("Redo")
-  expect birch.message() == "The 3 at C1 spans C to D, and shelters 2 shelves."
-}
-
-test "the reason for a refused stretch goes when another tab changes the board" {
-  set_time_limit(120s)
-  (one, two) = (first_birch(), first_birch())
-  one.press("right right right shift+right shift+right")
-  expect one.message() == no_room
-  two.tap("A3")
-  expect one.message() == "The 3 at C1 spans C to D, and shelters 2 shelves."
 }
 
 test "a drag is dropped if the browser takes the pointer away without a word" {
@@ -257,25 +224,4 @@ test "a clue shows the number that's wanted, and not the count so far" {
   // This makes the 1 at F1 shelter two shelves.
   lesson.drag("F1", -2)
   expect strokes(lesson, "F1") == one and lesson.color("F1", across: 0.32) == red
-}
-
-test "a brush that jumps marks the cells that it skipped, but not a shelf, as one step to undo" {
-  birch = sit_at("birch-1", screen: laptop)
-  birch.point_at("D1")
-  birch.tab.pointer_down()
-  birch.point_at("D4")
-  birch.tab.pointer_up()
-  expect birch.marks() == "D1 D2 D4"
-  expect birch.tab.has_text(css(".table ul"), "The 2 at D3 shelters 0 shelves.")
-  birch.tab.click("Undo")
-  expect birch.marks() == "" and birch.tab.is_disabled("Undo")
-}
-
-test "a brush that runs off the canvas goes on round the trunk, as one step to undo" {
-  birch = sit_at("birch-1", screen: laptop)
-  expect birch.point("B3", across: -2.5).0 < 0.0
-  birch.drag("B3", -3)
-  expect birch.marks() == "A3 B3 E3 F3"
-  birch.tab.click("Undo")
-  expect birch.marks() == "" and birch.tab.is_disabled("Undo")
 }

@@ -83,6 +83,10 @@ pub fn seam_lesson() -> Sitting { sit_at("hazel-4") }
 // and 4.
 pub fn first_birch() -> Sitting { sit_at("birch-1") }
 
+// What the first birch's first hint says.
+pub const birch_hint =
+  "The 0 at C4 has to reach right to D4. Otherwise column D couldn't have 4 shelves."
+
 // A point of a cell such as "B1", given in cells from its top left corner.
 pub fn Sitting.point(self, cell: Str, across: F64 = 0.5, down: F64 = 0.5) -> (F64, F64) {
   (box, (girth, height)) = (@tab.bounding_box(bark), @size())

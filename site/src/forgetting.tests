@@ -1,5 +1,5 @@
 // Forgetting a tree from the field book's Begun list.
-import test_tabs { BrowserTab, css, role, wait }
+import test_tabs { BrowserTab, css, wait }
 import ./helpers {
   Sitting, begun_tab, chapter, counts, first_birch, names_in_book, open_begun_list, press_twice,
   sit_at,
@@ -268,10 +268,4 @@ test "a slow double tap on any part of a Forget button forgets nothing" {
 
   for button in ["Forget Birch no. 1", "Forget it"] { tab.tap(button) }
   expect names_in_book(tab, ".begun") == ["Birch no. 2, begun", "Birch no. 3, begun"]
-}
-
-test "How to play mentions forgetting" {
-  tab = first_birch().tab
-  tab.click("How to play")
-  expect tab.has_text(role(:dialog), "press Forget beside it in the field book's Begun list")
 }

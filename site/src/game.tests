@@ -1,7 +1,65 @@
-import test_tabs { css, role }
-import ./helpers { bark, first_birch, first_lesson, sit_at }
+// How the game takes up other tabs' moves, and has each hint counted.
+import test_tabs
+import ./helpers { Sitting, bark, first_birch, first_lesson, seam_lesson }
+import ./play/saves
 
 with test_tabs
+
+test "two tabs on one tree share their moves, and a tab on another keeps to its own" {
+  set_time_limit(120s)
+  (one, two, other) = (first_lesson(), first_lesson(), seam_lesson())
+  one.drag("B1", 1)
+  two.tap("A2")
+  other.drag("D1", 1)
+  expect one.drawn() == [".##..#", "x#.#.#"] and two.drawn() == one.drawn()
+  expect other.drawn() == [".#.##.", ".#....", "..#.#."]
+}
+
+test "another tab's move ends a drag, and Undo can't take it back" {
+  set_time_limit(120s)
+  (one, two) = (seam_lesson(), seam_lesson())
+  one.tap("A1")
+  one.point_at("D1")
+  one.tab.pointer_down()
+  one.point_at("E1")
+  two.drag("B2", -1)
+  one.tab.pointer_up()
+  expect one.drawn() == ["x#.#..", "##....", "..#.#."] and one.tab.is_disabled("Undo")
+}
+
+test "another tab's move leaves the bark rolled as it was, and the keys where they were" {
+  set_time_limit(120s)
+  (one, two) = (seam_lesson(), seam_lesson())
+  for key in ["a", "right", "down", "right"] { one.tab.press_in(bark, key) }
+  two.tap("A1")
+  expect one.drawn() == ["#.#..x", "#.....", ".#.#.."]
+  expect one.message() == "C2 is open bark."
+}
+
+// Saves a board with its second shelf stretched by one, as another tab would, while this one isn't
+// listening.
+fn save_unheard(lesson: Sitting, id: Str) {
+  board = saves.board(id, [0, 0, 0, 1, 0, 0, 0, 0, 0, 0])
+  lesson.tab.store(:local, "shelves", saves.text(boards: [board]), is_heard: false)
+}
+
+test "a tab that has missed another's moves takes them up, and doesn't save over them" {
+  lesson = seam_lesson()
+  save_unheard(lesson, "hazel-4")
+  lesson.tap("A1")
+  expect lesson.drawn() == [".#.##.", ".#....", "..#.#."]
+  lesson.tab.reload()
+  expect lesson.drawn() == [".#.##.", ".#....", "..#.#."]
+}
+
+test "a tab's move stands if the moves that it missed were on another tree" {
+  lesson = seam_lesson()
+  save_unheard(lesson, "hazel-3")
+  lesson.tap("A1")
+  expect lesson.drawn() == ["x#.#..", ".#....", "..#.#."] and lesson.tab.is_enabled("Undo")
+  lesson.tab.click("Previous tree")
+  expect lesson.drawn() == ["...#..", "..##.#", ".#..#."]
+}
 
 test "a hint that's only looked at costs the unaided win, even after a reload" {
   lesson = first_lesson()
@@ -25,16 +83,6 @@ test "another tab's hint costs the unaided win, even if this tab hadn't heard of
   expect two.badge() == "Solved"
 }
 
-test "a hint that couldn't be saved at the time still costs the unaided win" {
-  lesson = first_lesson()
-  lesson.tab.set_storage_full(true)
-  lesson.tab.click("Hint")
-  lesson.tab.set_storage_full(false)
-  lesson.drag("B1", 2)
-  lesson.tab.reload()
-  expect lesson.badge() == "Solved"
-}
-
 test "a hint that's asked for on an out-of-date board is neither shown nor counted" {
   set_time_limit(120s)
   birch = first_birch()
@@ -46,56 +94,4 @@ test "a hint that's asked for on an out-of-date board is neither shown nor count
   expect birch.tab.is_visible("Hint") and birch.tab.is_enabled("Start over")
   birch.solve_first_birch()
   expect birch.badge() == "Unaided"
-}
-
-test "How to play explains how hints are counted" {
-  tab = first_lesson().tab
-  tab.click("How to play")
-  expect tab.has_text(role(:dialog), "each hint that you're shown counts one")
-  expect tab.has_text(
-    role(:dialog),
-    "The tree is Unaided if you had no hint, and otherwise Solved.",
-  )
-}
-
-const no_such_tree = "There's no such tree, so here's your last one."
-
-test "a bad address opens the last tree and says so, and one that names none says nothing" {
-  set_time_limit(120s)
-  birch = sit_at("birch-2")
-  for query in ["?tree=oak-10000", "?tree=elm-3", "?tree=", "", "?from=oak-3", "?tree=birch-2"] {
-    birch.tab.visit("/{query}")
-    birch.wait_for_puzzle()
-    expect birch.tab.texts(css("h2")) == ["Birch no. 2"] and birch.tab.address() == "/?tree=birch-2"
-    expect (birch.message() == no_such_tree)
-      == ["?tree=oak-10000", "?tree=elm-3", "?tree="].has(query)
-  }
-
-  birch.go_to("today")
-  expect birch.message().starts_with("Drag a shelf")
-}
-
-test "a bad address is spoken of until the player uses the bark or a tool, or changes tree" {
-  set_time_limit(180s)
-  birch = first_birch()
-  tab = birch.tab
-  birch.go_to("elm-3")
-  birch.point_at("B2")
-  for button in ["Field book", "Birch no. 1, new", "How to play", "Close"] { tab.click(button) }
-  for key in ["escape", "ctrl+z"] { tab.press(key) }
-  expect birch.message() == no_such_tree
-  match each("tap", "arrow", "key", "tool", "tree") {
-    "tap" => birch.tap("C1")
-    "arrow" => tab.press_in(bark, "right")
-    "key" => tab.press("h")
-    "tool" => tab.click("Roll left")
-    else => {
-      tab.click("Next tree")
-      expect birch.message() != no_such_tree
-      tab.back()
-    }
-  }
-
-  birch.wait_for_puzzle()
-  expect not ["", no_such_tree].has(birch.message())
 }

@@ -6,6 +6,19 @@ import ./play/saves
 
 with test_tabs
 
+test "the largest tree fits a phone, with the trunk and every button in view" {
+  set_time_limit(120s)
+  tab = sit_at("oak-1").tab
+  tab.resize(360, 700)
+  wait(200ms)
+  expect not tab.overflows_horizontally(css("html"))
+  for box in tab.bounding_boxes(css("canvas, .tool")) {
+    expect box.x >= 0.0 and box.x + box.width <= 360.0 and box.y + box.height <= 700.0
+  }
+
+  expect tab.bounding_box(css(".bark")).width > 330.0
+}
+
 test "the largest tree and its tools are in sight on a short phone, upright or on its side" {
   set_time_limit(120s)
   tab = sit_at("oak-1").tab

@@ -1,8 +1,9 @@
-// Saving again after a save has failed.
+// What a reload brings back, and what becomes of a save that fails or can't be read.
 import random
 import test_tabs { BrowserTab }
 import ./helpers {
-  first_birch, laptop, names_in_book, open_begun_list, saved_in, sit_at, totals_lesson,
+  first_birch, first_lesson, laptop, names_in_book, open_begun_list, saved_in, seam_lesson, sit_at,
+  totals_lesson,
 }
 import ./play/saves
 
@@ -15,6 +16,65 @@ fn take_unsaved_hint(tab: BrowserTab) {
   tab.click("Hint")
   tab.set_storage_full(false)
   expect tab.is_visible(notice)
+}
+
+test "shelves and marks are still there after a visit to another tree, and after a reload" {
+  lesson = seam_lesson()
+  lesson.drag("B2", -2)
+  lesson.tap("A1")
+  lesson.tab.click("Previous tree")
+  lesson.wait_for_puzzle()
+  expect lesson.drawn() == ["...#..", "..#..#", ".#..#."]
+  lesson.tab.click("Next tree")
+  lesson.reload()
+  expect lesson.drawn() == ["x#.#..", "##...#", "..#.#."]
+}
+
+test "the game can be played when nothing can be saved, or what's saved is nonsense" {
+  lesson = first_lesson()
+  lesson.tab.store(:local, "shelves", "nonsense")
+  lesson.reload()
+  lesson.tab.set_storage_full(true)
+  lesson.drag("B1", 2)
+  expect lesson.is_solved()
+}
+
+test "one value that can't be read empties the book without a notice, and the text is kept" {
+  set_time_limit(120s)
+  birch = sit_at("birch-1", screen: laptop)
+  tab = birch.tab
+  birch.solve_first_birch()
+  saved = tab.stored(:local, "shelves") else panic("nothing was saved")
+  spoiled = saved.replace(`"hints":0`, `"hints":-1`)
+  expect spoiled != saved
+  tab.store(:local, "shelves", spoiled, is_heard: false)
+  birch.reload()
+  expect not birch.is_solved() and tab.is_disabled("Start over") and tab.is_enabled("Hint")
+  expect not tab.is_visible(notice) and not tab.is_visible("Dismiss")
+  tab.click("Field book")
+  expect tab.is_visible("Birch no. 1, new") and tab.is_visible("0 solved, 0 unaided")
+  expect tab.stored(:local, "shelves.unread") == spoiled
+}
+
+test "moves that can't be saved still add up, and are saved once there's room" {
+  lesson = seam_lesson()
+  lesson.tab.set_storage_full(true)
+  lesson.tap("A1")
+  lesson.drag("D1", 1)
+  lesson.tab.set_storage_full(false)
+  lesson.tap("C1")
+  lesson.tab.reload()
+  expect lesson.drawn() == ["x#x##.", ".#....", "..#.#."]
+}
+
+test "a hint that couldn't be saved at the time still costs the unaided win" {
+  lesson = first_lesson()
+  lesson.tab.set_storage_full(true)
+  lesson.tab.click("Hint")
+  lesson.tab.set_storage_full(false)
+  lesson.drag("B1", 2)
+  lesson.tab.reload()
+  expect lesson.badge() == "Solved"
 }
 
 test "once there's room, the next move is saved with an unsaved hint, and with another tab's mark" {
@@ -117,23 +177,6 @@ test "an unaided win that couldn't be saved turns into Solved if another tab sav
   expect birch.is_solved()
   tab.click("Field book")
   expect tab.is_visible("Birch no. 1, solved, 1 hint")
-}
-
-test "one value that can't be read empties the book without a notice, and the text is kept" {
-  set_time_limit(120s)
-  birch = sit_at("birch-1", screen: laptop)
-  tab = birch.tab
-  birch.solve_first_birch()
-  saved = tab.stored(:local, "shelves") else panic("nothing was saved")
-  spoiled = saved.replace(`"hints":0`, `"hints":-1`)
-  expect spoiled != saved
-  tab.store(:local, "shelves", spoiled, is_heard: false)
-  birch.reload()
-  expect not birch.is_solved() and tab.is_disabled("Start over") and tab.is_enabled("Hint")
-  expect not tab.is_visible(notice) and not tab.is_visible("Dismiss")
-  tab.click("Field book")
-  expect tab.is_visible("Birch no. 1, new") and tab.is_visible("0 solved, 0 unaided")
-  expect tab.stored(:local, "shelves.unread") == spoiled
 }
 
 // Two lessons that are next to each other, with the cells that their answers leave bare.

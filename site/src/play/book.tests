@@ -1,9 +1,4 @@
-import json
-import time { Date }
-import ../forest { puzzle_on }
-import ../rules/board { Board }
-import ../rules/shelf { Cell }
-import ./progress { SavedBoard, merged_progress }
+import ./histories { Layout, Past, Step, progress_with, take_step, trees }
 import ./saves
 
 test "a wood's pages hold each of its trees once, in order, and turn from one to the next" {
@@ -15,20 +10,6 @@ test "a wood's pages hold each of its trees once, in order, and turn from one to
     expect leaf.first() == 50 * i + 1
     expect leaf.turned(1) == leaves.get(i + 1) and leaf.turned(-1) == leaves.get(i - 1)
   }
-}
-
-type Layout = bare | marked | stretched | won
-type Step = lay(Layout) | hint | forget | reload
-
-// What there was of a tree before hints were counted.
-type Past = nothing | saved(Layout)
-
-fn board_of(layout: Layout, tree: Tree) -> Board {
-  puzzle = puzzle_on(tree)
-  var board = Board(if layout == :won { puzzle.answer } else { puzzle.clues.buds })
-  if layout == :marked { board.set_mark(Cell { row: 0, column: 0 }, true) }
-  if layout == :stretched { board.stretch(board.trunk.ends()[1], 1) }
-  board
 }
 
 // A plain model of README.md's rules for the book, over all that has happened to a tree.
@@ -56,31 +37,6 @@ fn expected_entry(tree: Tree, past: Past, steps: [Step]) -> Entry {
   Entry { tree, state, hints: if past == :nothing { hints } else { none } }
 }
 
-const trees = [Tree { wood: :hazel, number: 1 }, Tree { wood: :hazel, number: 3 }]
-
-// The first of the trees has this past.
-fn progress_with(past: Past) -> Progress {
-  :saved(layout) = past else return Progress()
-  SavedBoard { reaches, marks } = SavedBoard.of(board_of(layout, trees[0]))
-  solved: List<Text> = if layout == :won { ["hazel-1"] } else { [] }
-  saves.progress_in(
-    saves.text(boards: [saves.board("hazel-1", reaches, marks: marks)], solved: solved)
-  )
-}
-
-fn take_step(edit progress: Progress, tree: Tree, step: Step) {
-  before = progress.board_on(tree, puzzle_on(tree).clues.buds)
-  match step {
-    :lay(layout) => {
-      won_on = if layout == :won { Date.of(2027, 1, 9) } else { none }
-      progress.apply_move(tree, before, board_of(layout, tree), won_on)
-    }
-    :hint => progress.count_hint(tree, before)
-    :forget => progress.forget(progress.question_about(tree))
-    :reload => progress = saves.progress_in(json.encode(progress))
-  }
-}
-
 test "the book agrees with a plain history of two trees" (past: Past, steps: List<(Bool, Step)>) {
   var progress = progress_with(past), histories = [List<Step>(), List<Step>()]
   for (is_second, step) in steps {
@@ -95,55 +51,6 @@ test "the book agrees with a plain history of two trees" (past: Past, steps: Lis
     expect progress.unaided_in(:hazel) == expected.count(it => it.state == :unaided)
     expect progress.unaided_in(:birch) == 0
   }
-}
-
-test "work that's saved late ends as if it had been saved at once, and so does another tree's" (
-  past: Past,
-  earlier: List<Step>,
-  unsaved: List<Step>,
-  meanwhile: List<Step>,
-) {
-  var base = progress_with(past)
-  for step in earlier { take_step(edit base, trees[0], step) }
-  var ours = copy base, theirs = copy base
-  for step in unsaved { take_step(edit ours, trees[0], step) }
-  for step in meanwhile { take_step(edit theirs, trees[1], step) }
-  both = merged_progress(base, ours, theirs)
-  for (tree, own) in [(trees[0], ours), (trees[1], theirs)] {
-    expect both.boards.get(tree.id()) == own.boards.get(tree.id())
-    expect both.record_for(tree.id()) == own.record_for(tree.id())
-    expect entry_for(both, tree) == entry_for(own, tree)
-  }
-}
-
-// The board and the entry that are left when two tabs have played the same marked tree.
-fn after_both(unsaved: [Step], meanwhile: [Step]) -> (Layout?, State, Size?) {
-  tree = trees[0]
-  var base = Progress()
-  take_step(edit base, tree, :lay(:marked))
-  var ours = copy base, theirs = copy base
-  for step in unsaved { take_step(edit ours, tree, step) }
-  for step in meanwhile { take_step(edit theirs, tree, step) }
-  both = merged_progress(base, ours, theirs)
-  board = both.board_on(tree, puzzle_on(tree).clues.buds)
-  entry = entry_for(both, tree)
-  (Layout.all.first_where(layout => board_of(layout, tree) == board), entry.state, entry.hints)
-}
-
-test "on the same tree, the saved board wins, and the unsaved hints and win still count" {
-  expect after_both([:hint, :lay(:bare)], [:lay(:stretched)]) == (:stretched, :begun, 1)
-  expect after_both([:lay(:won)], [:lay(:stretched)]) == (:stretched, :unaided, 0)
-  expect after_both([:hint, :lay(:won)], [:forget]) == (:bare, :solved, 1)
-  expect after_both([:hint, :lay(:stretched)], [:forget]) == (:bare, :new, 1)
-  expect after_both([:forget], [:lay(:stretched)]) == (:stretched, :begun, 0)
-}
-
-test "a hint in each tab counts twice unless it's the same one, and a saved win's record stands" {
-  expect after_both([:hint], [:hint]) == (:marked, :begun, 1)
-  expect after_both([:lay(:stretched), :hint], [:hint]) == (:stretched, :begun, 2)
-  expect after_both([:lay(:won)], [:hint]) == (:won, :solved, 1)
-  expect after_both([:hint], [:lay(:won)]) == (:won, :unaided, 0)
-  expect after_both([:lay(:won)], [:hint, :lay(:won)]) == (:won, :solved, 1)
 }
 
 test "a number is read only if it's all digits, and its wood has that tree" {

@@ -1,6 +1,6 @@
-// Going from one tree to another.
+// The page as a whole, and going from one tree to another.
 import test_tabs { css, open_tab, wait }
-import ./helpers { first_lesson, seam_lesson, sit_at }
+import ./helpers { first_birch, first_lesson, seam_lesson, sit_at }
 
 with test_tabs
 
@@ -9,6 +9,17 @@ test "the page opens at the first lesson" {
   wait(100ms)
   expect tab.texts(css("h2")) == ["Lesson 1: Stretch a shelf"]
   expect tab.is_visible(css(".bark"))
+}
+
+test "README.md's example solves the first birch, unaided, at its last drag" {
+  birch = first_birch()
+  for (cell, columns) in [("C1", 1), ("C4", 1), ("F2", -2), ("D3", 2), ("C1", -1), ("D3", -1)] {
+    birch.drag(cell, columns)
+    expect not birch.is_solved()
+  }
+
+  birch.drag("C4", -1)
+  expect birch.message() == "Every shelf has found its width." and birch.badge() == "Unaided"
 }
 
 test "a solved lesson is counted, and leads on to the next" {
